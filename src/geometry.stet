@@ -8,3 +8,78 @@ pub data Point { x: F64, y: F64 = 0.0, z: F64 = 0.0 }
 internal fn Point.is_usable(self) -> Bool {
   numbers.is_usable(@x) and numbers.is_usable(@y) and numbers.is_usable(@z)
 }
+
+internal fn Point.minus(self, other: Point) -> Point {
+  Point { x: @x - other.x, y: @y - other.y, z: @z - other.z }
+}
+
+fn Point.times(self, factor: F64) -> Point {
+  Point { x: @x * factor, y: @y * factor, z: @z * factor }
+}
+
+fn Point.dot(self, other: Point) -> F64 { @x * other.x + @y * other.y + @z * other.z }
+
+pub fn squared_distance(a: Point, b: Point) -> F64 {
+  offset = a.minus(b)
+  offset.dot(offset)
+}
+
+// How far something reaches in each direction. It has three radii, and three angles in degrees.
+pub data Ellipsoid {
+  major: F64,
+  minor: F64,
+  vertical: F64,
+  azimuth: F64 = 0.0,  // The major axis points this far clockwise from north, so 90 is along x.
+  dip: F64 = 0.0,      // It then tilts this far below the horizontal.
+  roll: F64 = 0.0,     // Looking along it, the other two axes then turn this far clockwise.
+}
+
+// Reaches equally far in every direction. On a map, it's a circle.
+pub fn Ellipsoid.sphere(radius: F64) -> Ellipsoid {
+  Ellipsoid { major: radius, minor: radius, vertical: radius }
+}
+
+// Reaches `major` along the azimuth, and `minor` across it.
+pub fn Ellipsoid.ellipse(major: F64, minor: F64, azimuth: F64) -> Ellipsoid {
+  Ellipsoid { major, minor, vertical: minor, azimuth }
+}
+
+internal fn Ellipsoid.is_usable(self) -> Bool {
+  [@major, @minor, @vertical].all(numbers.is_length)
+    and [@azimuth, @dip, @roll].all(numbers.is_usable)
+}
+
+// Turns and stretches space so that an ellipsoid becomes a sphere with its major radius. It doesn't
+// scale to a radius of 1, so that a plain sphere leaves coordinates exactly as they were.
+pub type Frame { major: Point, minor: Point, vertical: Point }
+
+pub fn Frame.new(ellipsoid: Ellipsoid) -> Frame {
+  (sin_azimuth, cos_azimuth) = sin_and_cos(ellipsoid.azimuth)
+  ahead = Point { x: sin_azimuth, y: cos_azimuth }
+  right = Point { x: cos_azimuth, y: -sin_azimuth }
+  (major, up) = tilt(ahead, Point { x: 0.0, z: 1.0 }, ellipsoid.dip)
+  (minor, vertical) = tilt(right, up, ellipsoid.roll)
+
+  Frame {
+    major,
+    minor: minor.times(ellipsoid.major / ellipsoid.minor),
+    vertical: vertical.times(ellipsoid.major / ellipsoid.vertical),
+  }
+}
+
+pub fn Frame.place(self, point: Point) -> Point {
+  Point { x: @minor.dot(point), y: @major.dot(point), z: @vertical.dot(point) }
+}
+
+// Turns two perpendicular axes together, so that the first moves away from `up`.
+fn tilt(axis: Point, up: Point, degrees: F64) -> (Point, Point) {
+  (sin, cos) = sin_and_cos(degrees)
+  (axis.times(cos).minus(up.times(sin)), up.times(cos).minus(axis.times(-sin)))
+}
+
+// Right angles are exact, so that rounding doesn't move a grid's nodes across a search's edge.
+fn sin_and_cos(degrees: F64) -> (F64, F64) {
+  turn = degrees.floor_mod(360.0)
+  (sin, cos) = (turn.to_radians().sin(), turn.to_radians().cos())
+  if turn.floor_mod(90.0) == 0.0 { (sin.round(), cos.round()) } else { (sin, cos) }
+}
