@@ -5,7 +5,12 @@ pub module
 import ./src/geometry
 import ./src/refusal
 import ./src/sites
+import ./src/variogram
 
 pub type Point = geometry.Point
 pub type Measurement = sites.Measurement
+pub type Ellipsoid = geometry.Ellipsoid
+pub type Shape = variogram.Shape
+pub type Structure = variogram.Structure
+pub type Variogram = variogram.Variogram
 pub type Refusal = refusal.Refusal

@@ -1,18 +1,29 @@
 // The reasons why the package refuses a call.
 
-import ./numbers { max_magnitude }
+import ./numbers { max_magnitude, min_length }
 
 // Each number is a position in one of the caller's lists, counted from 0.
-pub type Refusal = conflicting_measurements(Size, Size) | bad_measurement(Size) | bad_target(Size)
+pub type Refusal =
+  | conflicting_measurements(Size, Size)
+  | bad_measurement(Size)
+  | bad_target(Size)
+  | bad_nugget
+  | bad_structure(Size)
+  | no_variance
 
 pub Refusal is Shown {
   fn text(self) -> Text {
     usable = "from -{max_magnitude} to {max_magnitude}"
+    ellipsoid = "radii from {min_length} to {max_magnitude}, and angles {usable}"
     match self {
       :conflicting_measurements(first, second) =>
         "measurements {first} and {second} give different values for one location"
       :bad_measurement(index) => "measurement {index} needs coordinates and a value {usable}"
       :bad_target(index) => "target {index} needs coordinates {usable}"
+      :bad_nugget => "the nugget has to be from 0 to {max_magnitude}"
+      :bad_structure(index) =>
+        "structure {index} needs a sill from 0 to {max_magnitude}, {ellipsoid}"
+      :no_variance => "the variogram needs a nugget or a sill above 0"
     }
   }
 }
