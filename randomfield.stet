@@ -3,6 +3,7 @@
 pub module
 
 import ./src/geometry
+import ./src/neighbors
 import ./src/refusal
 import ./src/sites
 import ./src/variogram
@@ -13,4 +14,5 @@ pub type Ellipsoid = geometry.Ellipsoid
 pub type Shape = variogram.Shape
 pub type Structure = variogram.Structure
 pub type Variogram = variogram.Variogram
+pub type Search = neighbors.Search
 pub type Refusal = refusal.Refusal

@@ -10,6 +10,7 @@ pub type Refusal =
   | bad_nugget
   | bad_structure(Size)
   | no_variance
+  | bad_search
 
 pub Refusal is Shown {
   fn text(self) -> Text {
@@ -24,6 +25,7 @@ pub Refusal is Shown {
       :bad_structure(index) =>
         "structure {index} needs a sill from 0 to {max_magnitude}, {ellipsoid}"
       :no_variance => "the variogram needs a nugget or a sill above 0"
+      :bad_search => "the search needs a max_neighbors of 1 or more, {ellipsoid}"
     }
   }
 }

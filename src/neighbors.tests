@@ -1,0 +1,88 @@
+import random
+
+// Returns the neighbors of site 0, when all of the other sites are known.
+fn neighbors_of_first(points: [Point], search: Search) -> List<Size> {
+  finder = Finder.new(points, search)
+  var known = finder.nothing_known(), found = List<Neighbor>()
+  for site in 1..points.size { finder.mark_known(site, edit known) }
+  finder.find(0, known, edit found)
+  found.map(neighbor => neighbor.site)
+}
+
+fn at(x: F64, y: F64) -> Point { Point { x, y } }
+
+test "a site on the edge is a neighbor, and one just past it isn't" {
+  points = [at(100.0, 7.0), at(105.000001, 7.0), at(103.0, 11.0), at(99.0, 7.0)]
+  expect neighbors_of_first(points, Search { within: Ellipsoid.sphere(5.0) }) == [3, 2]
+}
+
+test "a search reaches farther along its major axis" {
+  points = [at(0.0, 0.0), at(0.0, 1.5), at(6.0, 0.0), at(0.0, 3.0), at(11.0, 0.0)]
+  expect neighbors_of_first(points, Search { within: Ellipsoid.ellipse(10.0, 2.0, 90.0) }) == [2, 1]
+}
+
+test "a tie goes to the lower site" {
+  points = [at(0.0, 0.0), at(0.0, 1.0), at(1.0, 0.0), at(-1.0, 0.0), at(0.0, -0.5)]
+  search = Search { within: Ellipsoid.sphere(1e50), max_neighbors: 3 }
+  expect neighbors_of_first(points, search) == [4, 1, 2]
+}
+
+test "a search that could find nothing is refused" {
+  expect Finder.new([], Search {
+    within: Ellipsoid.sphere(each(0.0, -1.0, F64.nan())),
+  }) fails :bad_search
+
+  expect Finder.new([], Search {
+    within: Ellipsoid.sphere(1.0),
+    max_neighbors: 0,
+  }) fails :bad_search
+}
+
+// The plain version looks at every known site.
+fn plain_neighbors(points: [Point], search: Search, center: Size, known: [Size]) -> List<Size> {
+  frame = Frame.new(search.within)
+  var near = List<(F64, Size)>()
+  for site in known {
+    distance = squared_distance(frame.place(points[center]), frame.place(points[site]))
+    if distance <= search.within.major * search.within.major { near.push((distance, site)) }
+  }
+
+  near.sort_by(pair => pair)
+  near.first_items(search.max_neighbors).map(pair => pair.1)
+}
+
+test "the tree finds what looking at every site finds" (seed: u32, is_grid: Bool, is_round: Bool) {
+  var rng = random.new(seed)
+  points = List.filled_by(rng.below(100), _ => {
+    if is_grid {
+      Point { x: F64(rng.below(10)), y: F64(rng.below(10)) }
+    } else {
+      Point { x: 10.0 * rng.float(), y: 3.0 * rng.normal(), z: rng.normal() }
+    }
+  })
+
+  radius = F64(rng.between(1, 12))
+  tilted = Ellipsoid {
+    major: radius,
+    minor: 3.0,
+    vertical: 1.0,
+    azimuth: 360.0 * rng.float(),
+    dip: 20.0,
+  }
+
+  search = Search {
+    within: if is_round { Ellipsoid.sphere(radius) } else { tilted },
+    max_neighbors: rng.between(1, 20),
+  }
+
+  var order = List<Size>.filled_by(points.size, site => site)
+  rng.shuffle(edit order)
+  finder = Finder.new(points, search)
+  var known = finder.nothing_known(), found = List<Neighbor>()
+  for step, site in order {
+    finder.find(site, known, edit found)
+    expect found.map(neighbor => neighbor.site)
+      == plain_neighbors(points, search, site, order[..step])
+    finder.mark_known(site, edit known)
+  }
+}
