@@ -1,18 +1,32 @@
 // Draws plausible surfaces that pass through known measurements, by sequential Gaussian simulation.
+// Start with `Field.new`, and then call `draw`.
 
 pub module
 
+import ./src/distribution
+import ./src/ensemble
+import ./src/field
 import ./src/geometry
 import ./src/neighbors
+import ./src/path
 import ./src/refusal
 import ./src/sites
 import ./src/variogram
 
+// Where things are, and what was measured.
 pub type Point = geometry.Point
 pub type Measurement = sites.Measurement
-pub type Ellipsoid = geometry.Ellipsoid
-pub type Shape = variogram.Shape
-pub type Structure = variogram.Structure
+
+// The model.
+pub type Distribution = distribution.Distribution
 pub type Variogram = variogram.Variogram
+pub type Structure = variogram.Structure
+pub type Shape = variogram.Shape
+pub type Ellipsoid = geometry.Ellipsoid
 pub type Search = neighbors.Search
+
+// Drawing surfaces.
+pub type Field = field.Field
+pub type RandomNumbers = path.RandomNumbers
+pub type Ensemble = ensemble.Ensemble
 pub type Refusal = refusal.Refusal

@@ -11,6 +11,8 @@ pub type Refusal =
   | bad_structure(Size)
   | no_variance
   | bad_search
+  | bad_mean
+  | bad_random_numbers(Size)
 
 pub Refusal is Shown {
   fn text(self) -> Text {
@@ -26,6 +28,8 @@ pub Refusal is Shown {
         "structure {index} needs a sill from 0 to {max_magnitude}, {ellipsoid}"
       :no_variance => "the variogram needs a nugget or a sill above 0"
       :bad_search => "the search needs a max_neighbors of 1 or more, {ellipsoid}"
+      :bad_mean => "the mean has to be {usable}"
+      :bad_random_numbers(index) => "random numbers {index} need each target once in their order, and a number {usable} for each"
     }
   }
 }

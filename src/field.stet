@@ -1,0 +1,92 @@
+// The simulation itself.
+
+import parallel
+import random
+import ./distribution { Distribution, Scale }
+import ./ensemble { Ensemble }
+import ./geometry { Point }
+import ./kriging { Kriging }
+import ./neighbors { Finder, Neighbor, Search }
+import ./path { RandomNumbers, path_through }
+import ./refusal { Refusal }
+import ./sites { Measurement, Sites }
+import ./variogram { Variogram }
+
+// Inputs that have been checked and indexed, from which any number of surfaces can be drawn.
+pub type Field {
+  sites: Sites,
+  variogram: Variogram,
+  finder: Finder,
+  scale: Scale,
+  measured_scores: List<F64>,
+}
+
+pub fn Field.new(
+  measurements: [Measurement],
+  targets: [Point],
+  distribution: Distribution,
+  variogram: Variogram,
+  search: Search,
+) -> Field fails Refusal {
+  sites = Sites.new(measurements, targets)
+  variogram.validate()
+  scale = Scale.new(distribution, variogram.variance())
+  finder = Finder.new(sites.points, search)
+  measured_scores = sites.measured_values.map(value => scale.score_of(value))
+  Field { sites, variogram, finder, scale, measured_scores }
+}
+
+// Draws `count` surfaces. It uses every core, and the result doesn't depend on how many there are.
+pub fn Field.draw(self, count: Size, edit rng: random.Rng) -> Ensemble {
+  target_count = @sites.of_target.size
+  seed = rng.next()
+  surfaces = parallel.filled_by(count, index => {
+    var stream = random.stream(seed, index)
+    @surface(RandomNumbers.generate(target_count, edit stream))
+  })
+
+  Ensemble.new(surfaces, target_count)
+}
+
+// Draws one surface from each item of `supplied`, for a caller that has its own random numbers.
+pub fn Field.draw_from(self, supplied: [RandomNumbers]) -> Ensemble fails Refusal {
+  target_count = @sites.of_target.size
+  if supplied.find_where(numbers => not numbers.suits(target_count)) is some(index) {
+    fail :bad_random_numbers(index)
+  }
+
+  Ensemble.new(parallel.map(supplied, numbers => @surface(numbers)), target_count)
+}
+
+fn Field.surface(self, numbers: RandomNumbers) -> List<F64> {
+  scores = @walk(path_through(@sites, numbers.order), numbers.normals)
+
+  // A measured value is copied, since converting it to a score and back would round it.
+  @sites.of_target.map(site => @sites.measured_values.get(site) else @scale.value_of(scores[site]))
+}
+
+// Draws a score for each target on the path in turn, and returns the scores of all the sites.
+fn Field.walk(self, path: [Int], normals: [F64]) -> List<F64> {
+  var scores = copy @measured_scores, known = @finder.nothing_known()
+  scores.grow_to(@sites.points.size, F64.nan())
+  for site in 0..@measured_scores.size { @finder.mark_known(site, edit known) }
+
+  var kriging = Kriging.new(@variogram), neighbors = List<Neighbor>(), offsets = List<Point>()
+  for target in path {
+    site = @sites.of_target[target]
+    @finder.find(site, known, edit neighbors)
+    offsets.clear()
+    for neighbor in neighbors {
+      offsets.push(@sites.points[neighbor.site].minus(@sites.points[site]))
+    }
+
+    kriging.fit(offsets)
+
+    var score = kriging.spread * normals[target]
+    for i, neighbor in neighbors { score += kriging.weights[i] * scores[neighbor.site] }
+    scores[site] = score
+    @finder.mark_known(site, edit known)
+  }
+
+  scores
+}
