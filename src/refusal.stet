@@ -13,6 +13,7 @@ pub type Refusal =
   | bad_search
   | bad_mean
   | bad_random_numbers(Size)
+  | bad_threshold
 
 pub Refusal is Shown {
   fn text(self) -> Text {
@@ -29,7 +30,9 @@ pub Refusal is Shown {
       :no_variance => "the variogram needs a nugget or a sill above 0"
       :bad_search => "the search needs a max_neighbors of 1 or more, {ellipsoid}"
       :bad_mean => "the mean has to be {usable}"
-      :bad_random_numbers(index) => "random numbers {index} need each target once in their order, and a number {usable} for each"
+      :bad_random_numbers(index) =>
+        "random numbers {index} have to visit each target once, and give it a number {usable}"
+      :bad_threshold => "the threshold is NaN"
     }
   }
 }
