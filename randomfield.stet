@@ -7,6 +7,7 @@ import ./src/distribution
 import ./src/ensemble
 import ./src/field
 import ./src/geometry
+import ./src/grid
 import ./src/neighbors
 import ./src/path
 import ./src/refusal
@@ -15,6 +16,7 @@ import ./src/variogram
 
 // Where things are, and what was measured.
 pub type Point = geometry.Point
+pub type Grid = grid.Grid
 pub type Measurement = sites.Measurement
 
 // The model.

@@ -7,6 +7,8 @@ pub type Refusal =
   | conflicting_measurements(Size, Size)
   | bad_measurement(Size)
   | bad_target(Size)
+  | bad_grid_size
+  | bad_grid_placement
   | bad_nugget
   | bad_structure(Size)
   | no_variance
@@ -18,12 +20,15 @@ pub type Refusal =
 pub Refusal is Shown {
   fn text(self) -> Text {
     usable = "from -{max_magnitude} to {max_magnitude}"
-    ellipsoid = "radii from {min_length} to {max_magnitude}, and angles {usable}"
+    length = "from {min_length} to {max_magnitude}"
+    ellipsoid = "radii {length}, and angles {usable}"
     match self {
       :conflicting_measurements(first, second) =>
         "measurements {first} and {second} give different values for one location"
       :bad_measurement(index) => "measurement {index} needs coordinates and a value {usable}"
       :bad_target(index) => "target {index} needs coordinates {usable}"
+      :bad_grid_size => "a grid needs at least one node each way, and no more than a list can hold"
+      :bad_grid_placement => "a grid needs an origin {usable}, and steps with lengths {length}"
       :bad_nugget => "the nugget has to be from 0 to {max_magnitude}"
       :bad_structure(index) =>
         "structure {index} needs a sill from 0 to {max_magnitude}, {ellipsoid}"

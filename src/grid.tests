@@ -1,0 +1,36 @@
+test "a node's index finds its point" {
+  origin = Point { x: 10.0, y: 20.0, z: 30.0 }
+  grid = Grid { columns: 4, rows: 3, layers: 2, origin, x_step: 2.0, y_step: -5.0, z_step: 0.5 }
+  (column, row, layer) = (each(0..4), each(0..3), each(0..2))
+  expected = Point { x: F64(10 + 2 * column), y: F64(20 - 5 * row), z: 30.0 + F64(layer) / 2.0 }
+  expect grid.points().size == 24
+  expect grid.points()[grid.index(column, row, layer)] == expected
+}
+
+test "nodes are at the coordinates that a person would write" {
+  grid = Grid {
+    columns: 4,
+    rows: 4,
+    origin: Point { x: 0.0, y: 5_432_109.1 },
+    x_step: 0.1,
+    y_step: 0.1,
+  }
+
+  expect grid.points().last() == Point { x: 0.3, y: 5_432_109.4 }
+}
+
+test "a step with many digits still gives evenly spaced nodes" {
+  grid = Grid { columns: 3000, rows: 1, origin: Point { x: each(0.0, 5000.0) }, x_step: 1.0 / 3.0 }
+  for column, point in grid.points() {
+    expect point.x.is_near(grid.origin.x + F64(column) / 3.0, 1e-11)
+  }
+}
+
+test "an impossible grid is refused" {
+  side = each(0, -2, 1 << 40)
+  expect Grid { columns: side, rows: side }.points() fails :bad_grid_size
+
+  square = Grid { columns: 2, rows: 2 }
+  expect Grid { ..square, y_step: 0.0 }.points() fails :bad_grid_placement
+  expect Grid { ..square, origin: Point { x: F64.nan() } }.points() fails :bad_grid_placement
+}
