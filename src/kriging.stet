@@ -4,9 +4,13 @@
 import ./geometry { Frame, Point, squared_distance }
 import ./variogram { Shape, Variogram }
 
-// This share of each structure's sill is treated as nugget. It's far above the rounding errors, so
-// the equations can be solved even if two locations nearly coincide.
-const min_nugget_share = 1e-9
+// This share of a structure's sill is treated as nugget. The smaller one is far above the rounding
+// errors, so the equations can be solved even if two locations nearly coincide. A gaussian shape
+// needs more, or clustered targets give it spikes of dozens of standard deviations.
+table min_nugget_share(shape: Shape) -> F64 {
+  :exponential or :spherical => 1e-9
+  :gaussian                  => 1e-4
+}
 
 // A structure, with its sill as a share of the whole variance.
 type Term { shape: Shape, share: F64, frame: Frame, range: F64 }
@@ -26,7 +30,7 @@ pub fn Kriging.new(variogram: Variogram) -> Kriging {
   Kriging {
     terms: variogram.structures.map(structure => Term {
       shape: structure.shape,
-      share: structure.sill / variance * (1.0 - min_nugget_share),
+      share: structure.sill / variance * (1.0 - min_nugget_share(structure.shape)),
       frame: Frame.new(structure.range),
       range: structure.range.major,
     }),

@@ -33,11 +33,14 @@ test "neighbors that nearly coincide share one neighbor's weight" {
 }
 
 fn plain_covariance(variogram: Variogram, a: Point, b: Point) -> F64 {
-  var total = if a == b { variogram.nugget } else { 0.0 }
+  if a == b { return variogram.variance() }
+
+  var total = 0.0
   for structure in variogram.structures {
     frame = Frame.new(structure.range)
     reach = squared_distance(frame.place(a), frame.place(b)).sqrt() / structure.range.major
-    total += structure.sill * structure.shape.correlation(reach)
+    sill = structure.sill * if structure.shape == :gaussian { 0.9999 } else { 1.0 }
+    total += sill * structure.shape.correlation(reach)
   }
 
   total
