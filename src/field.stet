@@ -37,7 +37,7 @@ pub fn Field.new(
 }
 
 // Draws `count` surfaces. It uses every core, and the result doesn't depend on how many there are.
-pub fn Field.draw(self, count: Size, edit rng: random.Rng) -> Ensemble {
+pub fn Field.draw(self, count: Size, edit rng: random.Rng) -> Ensemble fails Refusal {
   target_count = @sites.of_target.size
   seed = rng.next()
   surfaces = parallel.filled_by(count, index => {
@@ -58,8 +58,9 @@ pub fn Field.draw_from(self, supplied: [RandomNumbers]) -> Ensemble fails Refusa
   Ensemble.new(parallel.map(supplied, numbers => @surface(numbers)), target_count)
 }
 
-fn Field.surface(self, numbers: RandomNumbers) -> List<F64> {
+fn Field.surface(self, numbers: RandomNumbers) -> List<F64> fails Refusal {
   scores = @walk(path_through(@sites, numbers.order), numbers.normals)
+  if has_run_away(scores, @measured_scores, numbers.normals) { fail :unstable }
 
   // A measured value is copied, since converting it to a score and back would round it.
   @sites.of_target.map(site => @sites.measured_values.get(site) else @scale.value_of(scores[site]))
@@ -89,4 +90,21 @@ fn Field.walk(self, path: [Int], normals: [F64]) -> List<F64> {
   }
 
   scores
+}
+
+// A sound surface's scores are about as large as the numbers that went into it. These leave room
+// for it to overshoot them, and for any run of luck.
+const max_overshoot = 3.0
+const max_luck = 10.0
+
+// A very smooth model can magnify errors at each step, most of all if the order isn't random.
+fn has_run_away(scores: [F64], measured_scores: [F64], normals: [F64]) -> Bool {
+  limit = max_overshoot * max(largest_size(measured_scores), largest_size(normals)) + max_luck
+  not scores.all(score => score.abs() <= limit)
+}
+
+fn largest_size(numbers: [F64]) -> F64 {
+  var largest = 0.0
+  for number in numbers { largest = max(largest, number.abs()) }
+  largest
 }

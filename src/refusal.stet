@@ -16,6 +16,7 @@ pub type Refusal =
   | bad_mean
   | bad_random_numbers(Size)
   | bad_threshold
+  | unstable
 
 pub Refusal is Shown {
   fn text(self) -> Text {
@@ -38,6 +39,8 @@ pub Refusal is Shown {
       :bad_random_numbers(index) =>
         "random numbers {index} have to visit each target once, and give it a number {usable}"
       :bad_threshold => "the threshold is NaN"
+      :unstable =>
+        "a surface ran far out of range: add a nugget, and visit targets in a random order"
     }
   }
 }

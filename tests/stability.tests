@@ -2,8 +2,8 @@
 // magnifies their errors.
 
 import random
-import randomfield { Field, Point, Search, Variogram }
-import ./helpers { simple, within }
+import randomfield { Field, Grid, Point, Search, Variogram }
+import ./helpers { line, reading, simple, surface_from, within }
 
 fn has_spikes_on_clustered_targets(nugget: F64, max_neighbors: Int) -> Bool {
   var rng = random.new(1)
@@ -20,4 +20,22 @@ test "clustered targets don't give a gaussian model spikes" {
 
 test "a search of very few neighbors needs a nugget of 1% for that" {
   expect not has_spikes_on_clustered_targets(0.01, 4)
+}
+
+test "a surface that runs away is refused" {
+  targets = Grid { columns: 200, rows: 200 }.points()
+  field = Field.new([], targets, :normal(0.0), simple(:gaussian, 1.0, 20.0), within(20.0))
+  var rng = random.new(1), order = List.filled_by(targets.size, target => target)
+  normals = targets.map(_ => rng.normal())
+  expect surface_from(field, order, normals) fails :unstable
+
+  rng.shuffle(edit order)
+  expect surface_from(field, order, normals).all(value => value.abs() < 6.0)
+}
+
+test "a measurement that's far from the mean isn't taken for a runaway" {
+  variogram = simple(each(:exponential, :spherical, :gaussian), 1.0, 10.0)
+  field = Field.new([reading(0.0, 1e6)], line(20), :normal(0.0), variogram, within(20.0))
+  var rng = random.new(1)
+  expect field.draw(5, edit rng).exceedance_counts(5e5)[1] == 5
 }
