@@ -30,7 +30,7 @@ pub fn Field.new(
 ) -> Field fails Refusal {
   sites = Sites.new(measurements, targets)
   variogram.validate()
-  scale = Scale.new(distribution, variogram.variance())
+  scale = Scale.new(distribution, variogram.variance(), sites.measured_values)
   finder = Finder.new(sites.points, search)
   measured_scores = sites.measured_values.map(value => scale.score_of(value))
   Field { sites, variogram, finder, scale, measured_scores }

@@ -14,6 +14,8 @@ pub type Refusal =
   | no_variance
   | bad_search
   | bad_mean
+  | no_measurements
+  | bad_bounds
   | bad_random_numbers(Size)
   | bad_threshold
   | unstable
@@ -36,6 +38,8 @@ pub Refusal is Shown {
       :no_variance => "the variogram needs a nugget or a sill above 0"
       :bad_search => "the search needs a max_neighbors of 1 or more, {ellipsoid}"
       :bad_mean => "the mean has to be {usable}"
+      :no_measurements => "a distribution like the measurements needs at least one of them"
+      :bad_bounds => "the bounds have to hold every measured value, and be {usable}"
       :bad_random_numbers(index) =>
         "random numbers {index} have to visit each target once, and give it a number {usable}"
       :bad_threshold => "the threshold is NaN"

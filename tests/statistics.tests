@@ -3,7 +3,7 @@
 
 import random
 import randomfield { Ellipsoid, Field, Grid, Measurement, Point, Search, Structure, Variogram }
-import ./helpers { reading, simple, surface_from, within }
+import ./helpers { line, reading, simple, surface_from, within }
 
 // A nugget of 0.5, and an exponential sill of 2 whose range is 12 along x and 4 along y.
 fn covariance(a: Point, b: Point) -> F64 {
@@ -112,4 +112,25 @@ test "a threshold is exceeded as often as the fitted distribution says" {
   expect counts[0] == 2000
   expect 910 < counts[1] < 1090
   expect 252 < counts[2] < 383
+}
+
+test "surfaces can follow skewed measurements, and stay within their bounds" {
+  values = [0.1, 0.2, 0.3, 0.7, 90.0]
+  readings = List.filled_by(5, i => reading(F64(100 * i), values[i]))
+  field = Field.new(
+    readings,
+    line(500),
+    :like_measurements(0.0, 100.0),
+    simple(:spherical, 7.0, 3.0),
+    within(3.0),
+  )
+  var rng = random.new(1)
+  surfaces = field.draw(20, edit rng).surfaces
+  for i, value in values { expect surfaces.all(surface => surface[100 * i] == value) }
+
+  drawn = surfaces.flatten()
+  expect drawn.all(value => 0.0 <= value <= 100.0)
+  for (limit, share) in [(0.1, 0.1), (0.3, 0.5), (90.0, 0.9)] {
+    expect (F64(drawn.count(value => value < limit)) / F64(drawn.size)).is_near(share, 0.03)
+  }
 }
