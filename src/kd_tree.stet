@@ -89,9 +89,18 @@ fn along(axis: Axis, point: Point) -> F64 {
 }
 
 fn lowest(a: Point, b: Point) -> Point {
-  Point { x: min(a.x, b.x), y: min(a.y, b.y), z: min(a.z, b.z) }
+  Point { x: lower(a.x, b.x), y: lower(a.y, b.y), z: lower(a.z, b.z) }
 }
 
 fn highest(a: Point, b: Point) -> Point {
-  Point { x: max(a.x, b.x), y: max(a.y, b.y), z: max(a.z, b.z) }
+  Point { x: higher(a.x, b.x), y: higher(a.y, b.y), z: higher(a.z, b.z) }
+}
+
+// Each of these is one instruction, where `min` and `max` take several to allow for NaNs.
+fn lower(a: F64, b: F64) -> F64 {
+  if a < b { a } else { b }
+}
+
+fn higher(a: F64, b: F64) -> F64 {
+  if a > b { a } else { b }
 }

@@ -11,7 +11,7 @@ pub type Shape =
   | gaussian     // It's down to 5% at the range.
 
 // `reach` is a distance divided by the range.
-internal fn Shape.correlation(self, reach: F64) -> F64 {
+internal inline fn Shape.correlation(self, reach: F64) -> F64 {
   match self {
     :exponential => (-3.0 * reach).exp()
     :spherical => if reach < 1.0 { 1.0 - reach * (1.5 - 0.5 * reach * reach) } else { 0.0 }
