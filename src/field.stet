@@ -6,8 +6,8 @@ import ./distribution { Distribution, Scale }
 import ./ensemble { Ensemble }
 import ./geometry { Point }
 import ./kriging { Kriging }
-import ./neighbors { Finder, Neighbor, Search }
-import ./path { RandomNumbers, path_through }
+import ./neighbors { Finder, Neighbor, Schedule, Search }
+import ./path { RandomNumbers, path_through, turns_along }
 import ./refusal { Refusal }
 import ./sites { Measurement, Sites }
 import ./variogram { Variogram }
@@ -66,30 +66,51 @@ fn Field.surface(self, numbers: RandomNumbers) -> List<F64> fails Refusal {
   @sites.of_target.map(site => @sites.measured_values.get(site) else @scale.value_of(scores[site]))
 }
 
+// A path is walked in this many legs. Longer ones make better use of the cache, but need more
+// memory.
+const leg_count = 16
+
 // Draws a score for each target on the path in turn, and returns the scores of all the sites.
 fn Field.walk(self, path: [Int], normals: [F64]) -> List<F64> {
-  var scores = copy @measured_scores, known = @finder.nothing_known()
+  schedule = @finder.schedule(turns_along(@sites, path))
+  var scores = copy @measured_scores, fits = List<Fit>()
   scores.grow_to(@sites.points.size, F64.nan())
-  for site in 0..@measured_scores.size { @finder.mark_known(site, edit known) }
 
-  var kriging = Kriging.new(@variogram), neighbors = List<Neighbor>(), offsets = List<Point>()
-  for target in path {
-    site = @sites.of_target[target]
-    @finder.find(site, known, edit neighbors)
-    offsets.clear()
-    for neighbor in neighbors {
-      offsets.push(@sites.points[neighbor.site].minus(@sites.points[site]))
+  for leg in path.chunks(path.size / leg_count + 1) {
+    @fit_all(leg.map(target => @sites.of_target[target]), schedule, edit fits)
+    for step, target in leg {
+      var score = fits[step].spread * normals[target]
+      for (neighbor, weight) in fits[step].weights { score += weight * scores[neighbor] }
+      scores[@sites.of_target[target]] = score
     }
-
-    kriging.fit(offsets)
-
-    var score = kriging.spread * normals[target]
-    for i, neighbor in neighbors { score += kriging.weights[i] * scores[neighbor.site] }
-    scores[site] = score
-    @finder.mark_known(site, edit known)
   }
 
   scores
+}
+
+// The distribution of one site's score: a weight for each neighboring site, and the spread.
+type Fit { weights: List<(Size, F64)> = [], spread: F64 = 1.0 }
+
+// Sets `fits[i]` for each `sites[i]`. A fit depends on where the neighbors are and not on their
+// values, so this goes region by region. Following the path would miss the cache at every step.
+fn Field.fit_all(self, sites: [Size], schedule: Schedule, edit fits: List<Fit>) {
+  var by_region = List.filled_by(sites.size, step => step)
+  by_region.sort_by_int(step => @finder.region_of(sites[step]))
+  fits.grow_to(sites.size, Fit {})
+
+  var kriging = Kriging.new(@variogram), neighbors = List<Neighbor>(), offsets = List<Point>()
+  for step in by_region {
+    center = @sites.points[sites[step]]
+    @finder.find(sites[step], schedule, edit neighbors)
+    offsets.clear()
+    for neighbor in neighbors { offsets.push(@sites.points[neighbor.site].minus(center)) }
+    kriging.fit(offsets)
+
+    edit fit = fits[step]
+    fit.spread = kriging.spread
+    fit.weights.clear()
+    for i, neighbor in neighbors { fit.weights.push((neighbor.site, kriging.weights[i])) }
+  }
 }
 
 // A sound surface's scores are about as large as the numbers that went into it. These leave room

@@ -28,24 +28,24 @@ pub fn Finder.new(points: [Point], search: Search) -> Finder fails Refusal {
   }
 }
 
-// The sites that have a value so far, and the tree's nodes that hold any of them.
-pub type Known { pub readonly sites: List<Bool>, nodes: List<Bool> }
+// When each site gets its value, and the earliest such turn in each of the tree's nodes.
+pub type Schedule { pub readonly turns: List<Int>, first_turns: List<Int> }
 
-pub fn Finder.nothing_known(self) -> Known {
-  Known {
-    sites: List.filled(@tree.places.size, false),
-    nodes: List.filled(@tree.nodes.size, false),
+pub fn Finder.schedule(self, take turns: List<Int>) -> Schedule {
+  var first_turns = List.filled(@tree.nodes.size, Int.max_value())
+  for site, turn in turns {
+    var index = @tree.leaf_of_site[site]
+    while index >= root and turn < first_turns[index] {
+      first_turns[index] = turn
+      index /= 2
+    }
   }
+
+  Schedule { turns, first_turns }
 }
 
-pub fn Finder.mark_known(self, site: Size, edit known: Known) {
-  known.sites[site] = true
-  var index = @tree.leaf_of_site[site]
-  while index >= root and not known.nodes[index] {
-    known.nodes[index] = true
-    index /= 2
-  }
-}
+// Sorting sites by this brings together those that are near each other.
+pub fn Finder.region_of(self, site: Size) -> Int { @tree.leaf_of_site[site] }
 
 pub data Neighbor { site: Size, squared_distance: F64 }
 
@@ -55,18 +55,27 @@ fn Neighbor.is_before(self, other: Neighbor) -> Bool {
     or (@squared_distance == other.squared_distance and @site < other.site)
 }
 
-// Replaces `found` with the site's neighbors, nearest first.
-pub fn Finder.find(self, site: Size, known: Known, edit found: List<Neighbor>) {
+type Query { center: Point, turn: Int }
+
+// Replaces `found` with the site's neighbors among those that have an earlier turn, nearest first.
+pub fn Finder.find(self, site: Size, schedule: Schedule, edit found: List<Neighbor>) {
+  query = Query { center: @tree.places[site], turn: schedule.turns[site] }
   found.clear()
-  @search_node(root, @tree.places[site], known, edit found)
+  @search_node(root, query, schedule, edit found)
 }
 
-fn Finder.search_node(self, index: Size, center: Point, known: Known, edit found: List<Neighbor>) {
+fn Finder.search_node(
+  self,
+  index: Size,
+  query: Query,
+  schedule: Schedule,
+  edit found: List<Neighbor>,
+) {
   node = @tree.nodes[index]
   if node.is_leaf() {
     for entry in @tree.entries[node.start..node.end] {
-      distance = squared_distance(center, entry.place)
-      if known.sites[entry.site] & (distance <= @cutoff(found)) {
+      distance = squared_distance(query.center, entry.place)
+      if (schedule.turns[entry.site] < query.turn) & (distance <= @cutoff(found)) {
         @offer(Neighbor { site: entry.site, squared_distance: distance }, edit found)
       }
     }
@@ -76,14 +85,14 @@ fn Finder.search_node(self, index: Size, center: Point, known: Known, edit found
 
   // The nearer child goes first, since what it holds often rules out the other.
   gaps = [
-    @tree.nodes[2 * index].squared_gap(center),
-    @tree.nodes[2 * index + 1].squared_gap(center),
+    @tree.nodes[2 * index].squared_gap(query.center),
+    @tree.nodes[2 * index + 1].squared_gap(query.center),
   ]
   nearer = Int(gaps[1] < gaps[0])
   for side in [nearer, 1 - nearer] {
     child = 2 * index + side
-    if known.nodes[child] and gaps[side] <= @cutoff(found) {
-      @search_node(child, center, known, edit found)
+    if schedule.first_turns[child] < query.turn and gaps[side] <= @cutoff(found) {
+      @search_node(child, query, schedule, edit found)
     }
   }
 }

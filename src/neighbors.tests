@@ -3,9 +3,8 @@ import random
 // Returns the neighbors of site 0, when all of the other sites are known.
 fn neighbors_of_first(points: [Point], search: Search) -> List<Size> {
   finder = Finder.new(points, search)
-  var known = finder.nothing_known(), found = List<Neighbor>()
-  for site in 1..points.size { finder.mark_known(site, edit known) }
-  finder.find(0, known, edit found)
+  var found = List<Neighbor>()
+  finder.find(0, finder.schedule(List.filled_by(points.size, site => Int(site == 0))), edit found)
   found.map(neighbor => neighbor.site)
 }
 
@@ -78,11 +77,14 @@ test "the tree finds what looking at every site finds" (seed: u32, is_grid: Bool
   var order = List<Size>.filled_by(points.size, site => site)
   rng.shuffle(edit order)
   finder = Finder.new(points, search)
-  var known = finder.nothing_known(), found = List<Neighbor>()
+  var turns = List.filled(points.size, 0)
+  for step, site in order { turns[site] = step }
+  schedule = finder.schedule(turns)
+
+  var found = List<Neighbor>()
   for step, site in order {
-    finder.find(site, known, edit found)
+    finder.find(site, schedule, edit found)
     expect found.map(neighbor => neighbor.site)
       == plain_neighbors(points, search, site, order[..step])
-    finder.mark_known(site, edit known)
   }
 }

@@ -34,3 +34,10 @@ pub fn path_through(sites: Sites, order: [Int]) -> List<Int> {
 
   path
 }
+
+// Returns the step of the path at which each site gets its value. That's -1 for a measured one.
+pub fn turns_along(sites: Sites, path: [Int]) -> List<Int> {
+  var turns = List.filled(sites.points.size, -1)
+  for step, target in path { turns[sites.of_target[target]] = step }
+  turns
+}

@@ -5,6 +5,7 @@ test "a path skips measured locations and repeated ones" {
   targets = [0.0, 1.0, 2.0, 1.0, 3.0].map(x => Point { x })
   sites = Sites.new([Measurement { at: Point { x: 2.0 }, value: 9.0 }], targets)
   expect path_through(sites, [4, 3, 2, 1, 0]) == [4, 3, 0]
+  expect turns_along(sites, [4, 3, 0]) == [-1, 2, 1, 0]
 }
 
 test "an order has to list every target once" {
