@@ -7,7 +7,7 @@ import ./ensemble { Ensemble }
 import ./geometry { Point }
 import ./kriging { Kriging }
 import ./neighbors { Finder, Neighbor, Schedule, Search }
-import ./path { RandomNumbers, path_through, turns_along }
+import ./path { RandomNumbers, path_through, random_order, turns_along }
 import ./refusal { Refusal }
 import ./sites { Measurement, Sites }
 import ./variogram { Variogram }
@@ -37,15 +37,22 @@ pub fn Field.new(
 }
 
 // Draws `count` surfaces. It uses every core, and the result doesn't depend on how many there are.
-pub fn Field.draw(self, count: Size, edit rng: random.Rng) -> Ensemble fails Refusal {
-  target_count = @sites.of_target.size
+// Surfaces that share a path share nearly all of the work, but also that path's slight bias.
+pub fn Field.draw(self, count: Size, edit rng: random.Rng, surfaces_per_path: Size = 1) -> Ensemble
+    fails Refusal {
+  require surfaces_per_path >= 1
+
   seed = rng.next()
-  surfaces = parallel.filled_by(count, index => {
-    var stream = random.stream(seed, index)
-    @surface(RandomNumbers.generate(target_count, edit stream))
+  batches = parallel.filled_by(count.ceil_div(surfaces_per_path), index => {
+    @draw_batch(
+      min(surfaces_per_path, count - index * surfaces_per_path),
+      random.stream(seed, index),
+    )
   })
 
-  Ensemble.new(surfaces, target_count)
+  var surfaces = List<List<F64>>()
+  for batch in take batches { surfaces.append(batch) }
+  Ensemble.new(surfaces, @sites.of_target.size)
 }
 
 // Draws one surface from each item of `supplied`, for a caller that has its own random numbers.
@@ -55,33 +62,53 @@ pub fn Field.draw_from(self, supplied: [RandomNumbers]) -> Ensemble fails Refusa
     fail :bad_random_numbers(index)
   }
 
-  Ensemble.new(parallel.map(supplied, numbers => @surface(numbers)), target_count)
+  Ensemble.new(parallel.map(supplied, numbers => @surface_from(numbers)), target_count)
 }
 
-fn Field.surface(self, numbers: RandomNumbers) -> List<F64> fails Refusal {
-  scores = @walk(path_through(@sites, numbers.order), numbers.normals)
-  if has_run_away(scores, @measured_scores, numbers.normals) { fail :unstable }
+fn Field.draw_batch(self, count: Size, take rng: random.Rng) -> List<List<F64>> fails Refusal {
+  order = random_order(@sites.of_target.size, edit rng)
+  normals = List.filled_by(order.size * count, _ => rng.normal())
+  @surfaces_along(order, normals, count)
+}
 
-  // A measured value is copied, since converting it to a score and back would round it.
-  @sites.of_target.map(site => @sites.measured_values.get(site) else @scale.value_of(scores[site]))
+fn Field.surface_from(self, numbers: RandomNumbers) -> List<F64> fails Refusal {
+  @surfaces_along(numbers.order, numbers.normals, 1)[0]
+}
+
+// Draws `count` surfaces on one path. `normals` has a run of `count` numbers for each target.
+fn Field.surfaces_along(self, order: [Int], normals: [F64], count: Size) -> List<List<F64>>
+    fails Refusal {
+  scores = @walk(path_through(@sites, order), normals, count)
+  if has_run_away(scores, @measured_scores, normals) { fail :unstable }
+
+  List.filled_by(count, index => @surface_of(scores, index, count))
+}
+
+// A measured value is copied, since converting it to a score and back would round it.
+fn Field.surface_of(self, scores: [F64], index: Size, count: Size) -> List<F64> {
+  @sites.of_target.map(site => {
+    @sites.measured_values.get(site) else @scale.value_of(scores[site * count + index])
+  })
 }
 
 // A path is walked in this many legs. Longer ones make better use of the cache, but need more
 // memory.
 const leg_count = 16
 
-// Draws a score for each target on the path in turn, and returns the scores of all the sites.
-fn Field.walk(self, path: [Int], normals: [F64]) -> List<F64> {
+// Visits each target on the path in turn, and returns a run of `count` scores for each site.
+fn Field.walk(self, path: [Int], normals: [F64], count: Size) -> List<F64> {
   schedule = @finder.schedule(turns_along(@sites, path))
-  var scores = copy @measured_scores, fits = List<Fit>()
-  scores.grow_to(@sites.points.size, F64.nan())
 
+  // A site that was skipped or read too early would leave a NaN, which `has_run_away` refuses.
+  var scores = List.filled(@sites.points.size * count, F64.nan())
+  for site, score in @measured_scores { scores.chunk(site, count).fill(score) }
+
+  var fits = List<Fit>(), drawn = List.filled(count, 0.0)
   for leg in path.chunks(path.size / leg_count + 1) {
     @fit_all(leg.map(target => @sites.of_target[target]), schedule, edit fits)
     for step, target in leg {
-      var score = fits[step].spread * normals[target]
-      for (neighbor, weight) in fits[step].weights { score += weight * scores[neighbor] }
-      scores[@sites.of_target[target]] = score
+      fits[step].draw(scores, normals.chunk(target, count), edit drawn)
+      scores.chunk(@sites.of_target[target], count).copy_from(drawn)
     }
   }
 
@@ -90,6 +117,16 @@ fn Field.walk(self, path: [Int], normals: [F64]) -> List<F64> {
 
 // The distribution of one site's score: a weight for each neighboring site, and the spread.
 type Fit { weights: List<(Size, F64)> = [], spread: F64 = 1.0 }
+
+// Draws the site's score on each of the surfaces.
+fn Fit.draw(self, scores: [F64], normals: [F64], edit drawn: [F64]) {
+  require normals.size == drawn.size
+
+  for i, normal in normals { drawn[i] = @spread * normal }
+  for (neighbor, weight) in @weights {
+    for i, score in scores.chunk(neighbor, drawn.size) { drawn[i] += weight * score }
+  }
+}
 
 // Sets `fits[i]` for each `sites[i]`. A fit depends on where the neighbors are and not on their
 // values, so this goes region by region. Following the path would miss the cache at every step.

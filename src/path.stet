@@ -8,16 +8,16 @@ import ./sites { Sites }
 // normal number for target i. It's unused if that location was measured or visited earlier.
 pub data RandomNumbers { order: List<Int>, normals: List<F64> }
 
-internal fn RandomNumbers.generate(target_count: Size, edit rng: random.Rng) -> RandomNumbers {
-  var order = List.filled_by(target_count, target => target)
-  rng.shuffle(edit order)
-  RandomNumbers { order, normals: List.filled_by(target_count, _ => rng.normal()) }
-}
-
 internal fn RandomNumbers.suits(self, target_count: Size) -> Bool {
   @order.sorted() == List.filled_by(target_count, target => target)
     and @normals.size == target_count
     and @normals.all(numbers.is_usable)
+}
+
+pub fn random_order(target_count: Size, edit rng: random.Rng) -> List<Int> {
+  var order = List.filled_by(target_count, target => target)
+  rng.shuffle(edit order)
+  order
 }
 
 // Returns the targets in `order` that need a value drawn, which is the first at each unmeasured

@@ -24,9 +24,9 @@ test "every target needs one usable normal number" {
 test "generated orders are equally likely" {
   var rng = random.new(1), counts = Map<List<Int>, Int>()
   for _ in 0..1200 {
-    generated = RandomNumbers.generate(3, edit rng)
-    expect generated.suits(3)
-    counts.increment(generated.order)
+    order = random_order(3, edit rng)
+    expect order.sorted() == [0, 1, 2]
+    counts.increment(order)
   }
 
   // Each count has a mean of 200 and a standard deviation of 13.

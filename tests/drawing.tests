@@ -10,8 +10,8 @@ test "every surface equals the measurements exactly, even with a nugget" {
   variogram = Variogram { ..simple(each(Shape.all), 3.0, 6.0), nugget: each(0.0, 0.7) }
   readings = [reading(2.0, 0.1), reading(4.5, 3.0), reading(7.0, 1e-20)]
   var rng = random.new(1)
-  surfaces =
-    Field.new(readings, line(9), :normal(7.0), variogram, within(9.0)).draw(5, edit rng).surfaces
+  surfaces = Field.new(readings, line(9), :normal(7.0), variogram, within(9.0))
+    .draw(5, edit rng, each(1, 2)).surfaces
   expect surfaces.size == 5
   for surface in surfaces {
     expect surface.size == 9 and surface.all(value => value.is_finite())
@@ -48,6 +48,14 @@ test "a seed repeats its surfaces, and a later draw gives new ones" {
   expect field.draw(4, edit same).surfaces[..3] == first
   expect first[0] != first[1]
   expect not field.draw(3, edit rng).surfaces.any(surface => first.has(surface))
+}
+
+test "surfaces that share a path still differ, and there are as many as were asked for" {
+  var rng = random.new(5)
+  count = each(0..8)
+  surfaces = small_field(line(8)).draw(count, edit rng, surfaces_per_path: each(3, 100)).surfaces
+  expect surfaces.size == count
+  expect Set.of(surfaces.map(surface => surface[5].bits())).size == count
 }
 
 test "there may be no targets, or no surfaces" {

@@ -88,7 +88,7 @@ test "with a limited search, a grid still has the model's variogram in each dire
   })
 
   var rng = random.new(1)
-  surfaces = field.draw(10, edit rng).surfaces
+  surfaces = field.draw(10, edit rng, each(1, 4)).surfaces
 
   for (quarters, expected) in [(1, 0.3671875), (2, 0.6875), (6, 1.0)] {
     expect (semivariance(grid, surfaces, 3 * quarters, 0) / expected).is_near(1.0, 0.1)
@@ -106,7 +106,7 @@ test "a threshold is exceeded as often as the fitted distribution says" {
     within(10.0),
   )
   var rng = random.new(1)
-  counts = field.draw(2000, edit rng).exceedance_counts(12.0)
+  counts = field.draw(2000, edit rng, each(1, 300)).exceedance_counts(12.0)
 
   // The chances are 100%, 50% and 15.9%, and the limits are four standard deviations away.
   expect counts[0] == 2000
