@@ -8,6 +8,7 @@ pub type Ensemble { pub readonly surfaces: List<List<F64>>, pub readonly target_
 
 internal fn Ensemble.new(take surfaces: List<List<F64>>, target_count: Size) -> Ensemble {
   proved require every surface in surfaces { surface.size == target_count }
+  claim identical(result.surfaces, old surfaces) and result.target_count == target_count
 
   Ensemble { surfaces, target_count }
 }

@@ -14,7 +14,7 @@ import ./variogram { Variogram }
 
 // Inputs that have been checked and indexed, from which any number of surfaces can be drawn.
 pub type Field {
-  sites: Sites,
+  internal readonly sites: Sites,
   variogram: Variogram,
   finder: Finder,
   scale: Scale,
@@ -41,22 +41,49 @@ pub fn Field.new(
 pub fn Field.draw(self, count: Size, edit rng: random.Rng, surfaces_per_path: Size = 1) -> Ensemble
     fails Refusal {
   require surfaces_per_path >= 1
+  claim if succeeds {
+    result.surfaces.size == count and result.target_count == @sites.of_target.size
+  }
+
+  claim if succeeds {
+    every surface in result.surfaces { @sites.are_honored_by(surface) }
+  }
 
   seed = rng.next()
   batches = parallel.filled_by(count.ceil_div(surfaces_per_path), index => {
-    @draw_batch(
-      min(surfaces_per_path, count - index * surfaces_per_path),
-      random.stream(seed, index),
-    )
+    var stream = random.stream(seed, index)
+    @draw_batch(min(surfaces_per_path, count - index * surfaces_per_path), edit stream)
   })
 
+  prove every index, batch in batches {
+    batch.size == min(surfaces_per_path, count - index * surfaces_per_path)
+  }
+
+  prove every batch in batches {
+    every surface in batch { @sites.are_honored_by(surface) }
+  }
+
   var surfaces = List<List<F64>>()
-  for batch in take batches { surfaces.append(batch) }
+  for index, batch in take batches {
+    invariant surfaces.size == min(count, index * surfaces_per_path)
+    invariant every surface in surfaces { @sites.are_honored_by(surface) }
+
+    surfaces.append(batch)
+  }
+
   Ensemble.new(surfaces, @sites.of_target.size)
 }
 
 // Draws one surface from each item of `supplied`, for a caller that has its own random numbers.
 pub fn Field.draw_from(self, supplied: [RandomNumbers]) -> Ensemble fails Refusal {
+  claim if succeeds {
+    result.surfaces.size == supplied.size and result.target_count == @sites.of_target.size
+  }
+
+  claim if succeeds {
+    every surface in result.surfaces { @sites.are_honored_by(surface) }
+  }
+
   target_count = @sites.of_target.size
   if supplied.find_where(numbers => not numbers.suits(target_count)) is some(index) {
     fail :bad_random_numbers(index)
@@ -65,7 +92,11 @@ pub fn Field.draw_from(self, supplied: [RandomNumbers]) -> Ensemble fails Refusa
   Ensemble.new(parallel.map(supplied, numbers => @surface_from(numbers)), target_count)
 }
 
-fn Field.draw_batch(self, count: Size, take rng: random.Rng) -> List<List<F64>> fails Refusal {
+fn Field.draw_batch(self, count: Size, edit rng: random.Rng) -> List<List<F64>> fails Refusal {
+  claim if succeeds {
+    result.size == count and every surface in result { @sites.are_honored_by(surface) }
+  }
+
   order = random_order(@sites.of_target.size, edit rng)
   normals = List.filled_by(order.size * count, _ => rng.normal())
   @surfaces_along(order, normals, count)
@@ -78,6 +109,10 @@ fn Field.surface_from(self, numbers: RandomNumbers) -> List<F64> fails Refusal {
 // Draws `count` surfaces on one path. `normals` has a run of `count` numbers for each target.
 fn Field.surfaces_along(self, order: [Int], normals: [F64], count: Size) -> List<List<F64>>
     fails Refusal {
+  claim if succeeds {
+    result.size == count and every surface in result { @sites.are_honored_by(surface) }
+  }
+
   scores = @walk(path_through(@sites, order), normals, count)
   if has_run_away(scores, @measured_scores, normals) { fail :unstable }
 
@@ -86,6 +121,8 @@ fn Field.surfaces_along(self, order: [Int], normals: [F64], count: Size) -> List
 
 // A measured value is copied, since converting it to a score and back would round it.
 fn Field.surface_of(self, scores: [F64], index: Size, count: Size) -> List<F64> {
+  claim @sites.are_honored_by(result)
+
   @sites.of_target.map(site => {
     @sites.measured_values.get(site) else @scale.value_of(scores[site * count + index])
   })

@@ -71,6 +71,9 @@ fn Finder.search_node(
   schedule: Schedule,
   edit found: List<Neighbor>,
 ) {
+  require root <= index < @tree.nodes.size
+  decreases @tree.nodes.size - index
+
   node = @tree.nodes[index]
   if node.is_leaf() {
     for entry in @tree.entries[node.start..node.end] {

@@ -32,6 +32,13 @@ pub spec fn Sites.is_measured_as(self, index: Int, value: F64) -> Bool {
     and @measured_values[@of_target[index]] == value
 }
 
+// True if the surface has one value for each target, and the measured value wherever there is one.
+pub spec fn Sites.are_honored_by(self, surface: [F64]) -> Bool {
+  surface.size == @of_target.size and every target, site in @of_target {
+    if site < @measured_values.size { identical(surface[target], @measured_values[site]) }
+  }
+}
+
 pub fn Sites.new(measurements: [Measurement], targets: [Point]) -> Sites fails Refusal {
   claim succeeds
     == (measurements.all(each => each.is_usable())

@@ -1,0 +1,72 @@
+// Claims that span several calls, stated in terms of what the caller passes in.
+
+import random
+import ./randomfield {
+  Distribution, Ensemble, Field, Measurement, Point, RandomNumbers, Search, Variogram,
+}
+
+spec fn passes_through(surface: [F64], targets: [Point], measurements: [Measurement]) -> Bool {
+  surface.size == targets.size and every index, target in targets {
+    every measurement in measurements {
+      if measurement.at == target { surface[index] == measurement.value }
+    }
+  }
+}
+
+pub fn drawn_surfaces_pass_through_the_measurements(
+  measurements: [Measurement],
+  targets: [Point],
+  distribution: Distribution,
+  variogram: Variogram,
+  search: Search,
+  count: Size,
+  edit rng: random.Rng,
+  surfaces_per_path: Size,
+) -> Ensemble {
+  require surfaces_per_path >= 1
+  claim if succeeds {
+    result.surfaces.size == count and result.target_count == targets.size
+  }
+
+  claim if succeeds {
+    every surface in result.surfaces { passes_through(surface, targets, measurements) }
+  }
+
+  Field.new(measurements, targets, distribution, variogram, search)
+    .draw(count, edit rng, surfaces_per_path)
+}
+
+pub fn so_do_surfaces_from_supplied_numbers(
+  measurements: [Measurement],
+  targets: [Point],
+  distribution: Distribution,
+  variogram: Variogram,
+  search: Search,
+  supplied: [RandomNumbers],
+) -> Ensemble {
+  claim if succeeds {
+    result.surfaces.size == supplied.size and result.target_count == targets.size
+  }
+
+  claim if succeeds {
+    every surface in result.surfaces { passes_through(surface, targets, measurements) }
+  }
+
+  Field.new(measurements, targets, distribution, variogram, search).draw_from(supplied)
+}
+
+pub fn conflicting_measurements_are_refused(
+  measurements: [Measurement],
+  targets: [Point],
+  distribution: Distribution,
+  variogram: Variogram,
+  search: Search,
+) -> Field {
+  claim if succeeds {
+    every a in measurements {
+      every b in measurements { a.at != b.at or a.value == b.value }
+    }
+  }
+
+  Field.new(measurements, targets, distribution, variogram, search)
+}
