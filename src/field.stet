@@ -20,6 +20,7 @@ pub type Field {
   scale: Scale,
   measured_scores: List<F64>,
 }
+  claim @finder.indexes(@sites.points)
 
 pub fn Field.new(
   measurements: [Measurement],
@@ -28,6 +29,8 @@ pub fn Field.new(
   variogram: Variogram,
   search: Search,
 ) -> Field fails Refusal {
+  claim if succeeds { identical(result.finder.search, search) }
+
   sites = Sites.new(measurements, targets)
   variogram.validate()
   scale = Scale.new(distribution, variogram.variance(), sites.measured_values)
@@ -165,25 +168,61 @@ fn Fit.draw(self, scores: [F64], normals: [F64], edit drawn: [F64]) {
   }
 }
 
+spec fn Field.keeps_to_limits(self, fit: Fit, site: Size, schedule: Schedule) -> Bool {
+  points = @sites.points
+  turns = schedule.turns
+  site < min(points.size, turns.size)
+    and fit.weights.size <= @finder.search.max_neighbors
+    and every (neighbor, _) in fit.weights {
+      neighbor < min(points.size, turns.size)
+        and turns[neighbor] < turns[site]
+        and @finder.search.reaches(points[site], points[neighbor])
+    }
+}
+
 // Sets `fits[i]` for each `sites[i]`. A fit depends on where the neighbors are and not on their
 // values, so this goes region by region. Following the path would miss the cache at every step.
 fn Field.fit_all(self, sites: [Size], schedule: Schedule, edit fits: List<Fit>) {
+  claim fits.size >= sites.size
+  claim every step, site in sites { @keeps_to_limits(fits[step], site, schedule) }
+
   var by_region = List.filled_by(sites.size, step => step)
   by_region.sort_by_int(step => @finder.region_of(sites[step]))
   fits.grow_to(sites.size, Fit {})
 
-  var kriging = Kriging.new(@variogram), neighbors = List<Neighbor>(), offsets = List<Point>()
-  for step in by_region {
-    center = @sites.points[sites[step]]
-    @finder.find(sites[step], schedule, edit neighbors)
-    offsets.clear()
-    for neighbor in neighbors { offsets.push(@sites.points[neighbor.site].minus(center)) }
-    kriging.fit(offsets)
+  var scratch = Scratch { kriging: Kriging.new(@variogram) }
+  for done, step in by_region {
+    invariant fits.size >= sites.size
+    invariant every earlier in by_region[..done] {
+      @keeps_to_limits(fits[earlier], sites[earlier], schedule)
+    }
 
-    edit fit = fits[step]
-    fit.spread = kriging.spread
-    fit.weights.clear()
-    for i, neighbor in neighbors { fit.weights.push((neighbor.site, kriging.weights[i])) }
+    @fit_site(sites[step], schedule, edit scratch, edit fits[step])
+  }
+}
+
+// Space that's kept from one site to the next, so that a fit allocates nothing.
+type Scratch { kriging: Kriging, neighbors: List<Neighbor> = [], offsets: List<Point> = [] }
+
+fn Field.fit_site(self, site: Size, schedule: Schedule, edit scratch: Scratch, edit fit: Fit) {
+  claim @keeps_to_limits(fit, site, schedule)
+
+  points = @sites.points
+  @finder.find(site, schedule, edit scratch.neighbors)
+  scratch.offsets.clear()
+  for neighbor in scratch.neighbors {
+    scratch.offsets.push(points[neighbor.site].minus(points[site]))
+  }
+
+  scratch.kriging.fit(scratch.offsets)
+
+  fit.spread = scratch.kriging.spread
+  fit.weights.clear()
+  for i, neighbor in scratch.neighbors {
+    invariant fit.weights.size == i
+    invariant every done in 0..i { fit.weights[done].0 == scratch.neighbors[done].site }
+
+    fit.weights.push((neighbor.site, scratch.kriging.weights[i]))
   }
 }
 

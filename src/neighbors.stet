@@ -14,24 +14,33 @@ pub spec fn Search.reaches(self, center: Point, point: Point) -> Bool {
   squared_distance(frame.place(center), frame.place(point)) <= @within.major * @within.major
 }
 
+fn Search.squared_radius(self) -> F64 { @within.major * @within.major }
+
 // What a search needs that's the same for every surface.
-pub type Finder { tree: KdTree, squared_radius: F64, max_neighbors: Int } where max_neighbors >= 1
+pub type Finder { pub readonly search: Search, tree: KdTree } where search.max_neighbors >= 1
+
+// True if site i is at `points[i]`.
+pub spec fn Finder.indexes(self, points: [Point]) -> Bool {
+  @tree.places.size == points.size and every site, point in points {
+    identical(@tree.places[site], Frame.new(@search.within).place(point))
+  }
+}
 
 pub fn Finder.new(points: [Point], search: Search) -> Finder fails Refusal {
+  claim if succeeds { identical(result.search, search) and result.indexes(points) }
+
   if search.max_neighbors < 1 or not search.within.is_usable() { fail :bad_search }
 
   frame = Frame.new(search.within)
-  Finder {
-    tree: KdTree.new(points.map(point => frame.place(point))),
-    squared_radius: search.within.major * search.within.major,
-    max_neighbors: search.max_neighbors,
-  }
+  Finder { search, tree: KdTree.new(points.map(point => frame.place(point))) }
 }
 
 // When each site gets its value, and the earliest such turn in each of the tree's nodes.
 pub type Schedule { pub readonly turns: List<Int>, first_turns: List<Int> }
 
 pub fn Finder.schedule(self, take turns: List<Int>) -> Schedule {
+  claim result.turns == old turns
+
   var first_turns = List.filled(@tree.nodes.size, Int.max_value())
   for site, turn in turns {
     var index = @tree.leaf_of_site[site]
@@ -57,8 +66,25 @@ fn Neighbor.is_before(self, other: Neighbor) -> Bool {
 
 type Query { center: Point, turn: Int }
 
+spec fn Finder.admits(self, query: Query, schedule: Schedule, neighbor: Neighbor) -> Bool {
+  neighbor.site < @tree.places.size
+    and neighbor.site < schedule.turns.size
+    and schedule.turns[neighbor.site] < query.turn
+    and identical(
+      neighbor.squared_distance,
+      squared_distance(query.center, @tree.places[neighbor.site]),
+    )
+    and neighbor.squared_distance <= @search.squared_radius()
+}
+
 // Replaces `found` with the site's neighbors among those that have an earlier turn, nearest first.
 pub fn Finder.find(self, site: Size, schedule: Schedule, edit found: List<Neighbor>) {
+  require site < @tree.places.size, site < schedule.turns.size
+  claim found.size <= @search.max_neighbors
+  claim every neighbor in found {
+    @admits(Query { center: @tree.places[site], turn: schedule.turns[site] }, schedule, neighbor)
+  }
+
   query = Query { center: @tree.places[site], turn: schedule.turns[site] }
   found.clear()
   @search_node(root, query, schedule, edit found)
@@ -72,6 +98,10 @@ fn Finder.search_node(
   edit found: List<Neighbor>,
 ) {
   require root <= index < @tree.nodes.size
+  proved require found.size <= @search.max_neighbors
+  proved require every neighbor in found { @admits(query, schedule, neighbor) }
+  claim found.size <= @search.max_neighbors
+  claim every neighbor in found { @admits(query, schedule, neighbor) }
   decreases @tree.nodes.size - index
 
   node = @tree.nodes[index]
@@ -95,6 +125,7 @@ fn Finder.search_node(
   for side in [nearer, 1 - nearer] {
     child = 2 * index + side
     if schedule.first_turns[child] < query.turn and gaps[side] <= @cutoff(found) {
+      // allow(deep-input): each level of the tree halves the number of sites.
       @search_node(child, query, schedule, edit found)
     }
   }
@@ -102,11 +133,20 @@ fn Finder.search_node(
 
 // Returns the squared distance beyond which a site can't join those that were found.
 fn Finder.cutoff(self, found: [Neighbor]) -> F64 {
-  if found.size < @max_neighbors { @squared_radius } else { found[found.size - 1].squared_distance }
+  if found.size < @search.max_neighbors {
+    @search.squared_radius()
+  } else {
+    found[found.size - 1].squared_distance
+  }
 }
 
 // Inserts a neighbor in order, and drops the farthest if that makes too many.
 fn Finder.offer(self, neighbor: Neighbor, edit found: List<Neighbor>) {
+  claim found.size <= max((old found).size, @search.max_neighbors)
+  claim every kept in found {
+    identical(kept, neighbor) or any earlier in old found { identical(kept, earlier) }
+  }
+
   var at = found.size
   found.push(neighbor)
   while at > 0 and neighbor.is_before(found[at - 1]) {
@@ -115,5 +155,5 @@ fn Finder.offer(self, neighbor: Neighbor, edit found: List<Neighbor>) {
   }
 
   found[at] = neighbor
-  if found.size > @max_neighbors { _ = found.pop() }
+  if found.size > @search.max_neighbors { _ = found.pop() }
 }
