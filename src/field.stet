@@ -7,7 +7,10 @@ import ./ensemble { Ensemble }
 import ./geometry { Point }
 import ./kriging { Kriging }
 import ./neighbors { Finder, Neighbor, Schedule, Search }
-import ./path { RandomNumbers, path_through, random_order, turns_along }
+import ./path {
+  RandomNumbers, fills_each_target_once, lists_every_target, path_through, random_order,
+  turns_along,
+}
 import ./refusal { Refusal }
 import ./sites { Measurement, Sites }
 import ./variogram { Variogram }
@@ -106,12 +109,15 @@ fn Field.draw_batch(self, count: Size, edit rng: random.Rng) -> List<List<F64>> 
 }
 
 fn Field.surface_from(self, numbers: RandomNumbers) -> List<F64> fails Refusal {
+  proved require lists_every_target(numbers.order, @sites.of_target.size)
+
   @surfaces_along(numbers.order, numbers.normals, 1)[0]
 }
 
 // Draws `count` surfaces on one path. `normals` has a run of `count` numbers for each target.
 fn Field.surfaces_along(self, order: [Int], normals: [F64], count: Size) -> List<List<F64>>
     fails Refusal {
+  proved require lists_every_target(order, @sites.of_target.size)
   claim if succeeds {
     result.size == count and every surface in result { @sites.are_honored_by(surface) }
   }
@@ -137,6 +143,8 @@ const leg_count = 16
 
 // Visits each target on the path in turn, and returns a run of `count` scores for each site.
 fn Field.walk(self, path: [Int], normals: [F64], count: Size) -> List<F64> {
+  proved require fills_each_target_once(@sites, path)
+
   schedule = @finder.schedule(turns_along(@sites, path))
 
   // A site that was skipped or read too early would leave a NaN, which `has_run_away` refuses.

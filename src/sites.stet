@@ -46,6 +46,16 @@ pub fn Sites.new(measurements: [Measurement], targets: [Point]) -> Sites fails R
       and are_consistent(measurements))
   claim if succeeds { result.of_target.size == targets.size }
   claim if succeeds {
+    every index, target in targets { result.points[result.of_target[index]] == target }
+  }
+
+  claim if succeeds {
+    every i, a in targets {
+      every j, b in targets { (a == b) == (result.of_target[i] == result.of_target[j]) }
+    }
+  }
+
+  claim if succeeds {
     every index, target in targets {
       every each in measurements {
         if each.at == target { result.is_measured_as(index, each.value) }
