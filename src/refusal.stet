@@ -21,10 +21,10 @@ pub type Refusal =
   | unstable
 
 pub Refusal is Shown {
-  fn text(self) -> Text {
-    usable = "from -{max_magnitude} to {max_magnitude}"
-    length = "from {min_length} to {max_magnitude}"
-    ellipsoid = "radii {length}, and angles {usable}"
+  fn text(self) -> LogLine {
+    usable: LogLine = "from -{max_magnitude} to {max_magnitude}"
+    length: LogLine = "from {min_length} to {max_magnitude}"
+    ellipsoid: LogLine = "radii {length}, and angles {usable}"
     match self {
       :conflicting_measurements(first, second) =>
         "measurements {first} and {second} give different values for one location"
