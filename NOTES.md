@@ -3,6 +3,7 @@
 ## Open questions
 - **What is "one location"?** Here it's equal coordinates, with no tolerance, since any tolerance would depend on the caller's units. A measurement isn't moved to the nearest target.
 - **Does a value that equals the threshold exceed it?** Here it doesn't.
+- **Which distribution is fitted to the neighbors?** Here it's simple kriging's, around one mean for the whole field. There's no trend or local mean.
 
 ## Rules that must always hold
 1. Wherever I measured, every surface has exactly the value that I measured.
@@ -12,3 +13,15 @@
 5. The exceedance counts are what I'd get by counting the surfaces myself.
 6. Between the measurements, the surfaces vary as my model says, in each direction.
 7. The same inputs and the same random numbers give me the same surfaces.
+
+## Other rules
+- A measurement that repeats another's location and value counts once. Targets at one location get one value, and 0.0 and -0.0 are the same coordinate.
+- A grid's nodes are worked out in decimal, so three steps of 0.1 land on a measurement at 0.3. If that takes more than about 18 digits, they're worked out in floats.
+- Measurements and drawn values share `max_neighbors`. Among equally near ones, a measurement comes first, and then whichever was listed first.
+- A target with no neighbors is drawn from the whole distribution. With `:normal`, there needn't be any measurements.
+- `:like_measurements` gives each measured location the same weight, so clustered samples count for more in the histogram.
+- A gaussian structure treats 1e-4 of its sill as nugget, and the other shapes 1e-9.
+- A surface is `:unstable` if a score is larger than 10 plus three times the largest measured score or normal number, ignoring signs. A score counts standard deviations from the mean.
+- Numbers have to be from -1e50 to 1e50, and radii and grid steps at least 1e-50 long, so that squared distances fit in a float. A threshold can be anything but NaN.
+- A negative count, a `surfaces_per_path` of 0, or a `Grid.index` outside the grid is the caller's bug, and panics.
+- Asking for more surfaces from the same seed leaves the earlier ones the same, apart from those on a path that had fewer than `surfaces_per_path`.
