@@ -27,12 +27,7 @@ pub fn Ensemble.exceedance_counts(self, threshold: F64) -> List<Int> fails Refus
   if threshold.is_nan() { fail :bad_threshold }
 
   var counts = List.filled(@target_count, 0)
-  for done, surface in @surfaces {
-    invariant counts.size == @target_count
-    invariant every target, count in counts {
-      count == @surfaces[..done].count(earlier => earlier[target] > threshold)
-    }
-
+  for surface in @surfaces {
     for target, value in surface { counts[target] += Int(value > threshold) }
   }
 

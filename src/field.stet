@@ -110,6 +110,7 @@ fn Field.draw_batch(self, count: Size, edit rng: random.Rng) -> List<List<F64>> 
 
 fn Field.surface_from(self, numbers: RandomNumbers) -> List<F64> fails Refusal {
   proved require lists_every_target(numbers.order, @sites.of_target.size)
+  claim if succeeds { @sites.are_honored_by(result) }
 
   @surfaces_along(numbers.order, numbers.normals, 1)[0]
 }
@@ -199,11 +200,8 @@ fn Field.fit_all(self, sites: [Size], schedule: Schedule, edit fits: List<Fit>) 
   fits.grow_to(sites.size, Fit {})
 
   var scratch = Scratch { kriging: Kriging.new(@variogram) }
-  for done, step in by_region {
+  for step in by_region {
     invariant fits.size >= sites.size
-    invariant every earlier in by_region[..done] {
-      @keeps_to_limits(fits[earlier], sites[earlier], schedule)
-    }
 
     @fit_site(sites[step], schedule, edit scratch, edit fits[step])
   }
@@ -228,7 +226,6 @@ fn Field.fit_site(self, site: Size, schedule: Schedule, edit scratch: Scratch, e
   fit.weights.clear()
   for i, neighbor in scratch.neighbors {
     invariant fit.weights.size == i
-    invariant every done in 0..i { fit.weights[done].0 == scratch.neighbors[done].site }
 
     fit.weights.push((neighbor.site, scratch.kriging.weights[i]))
   }

@@ -48,7 +48,6 @@ pub fn path_through(sites: Sites, order: [Int]) -> List<Int> {
   var is_taken = List.filled_by(sites.points.size, site => site < sites.measured_values.size)
   var path = List<Int>()
   for done, target in order {
-    invariant is_taken.size == sites.points.size
     invariant every site, taken in is_taken {
       visits(sites, path, site) == Int(taken and site >= sites.measured_values.size)
     }

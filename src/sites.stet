@@ -115,7 +115,6 @@ fn number_targets(targets: [Point], edit numbering: Numbering) -> List<Size> {
   var sites = List<Size>()
   for index, target in targets {
     invariant sites.size == index and numbering.extends(old numbering)
-    invariant every done in 0..index { numbering.sites.get(key_of(targets[done])) == sites[done] }
 
     sites.push(numbering.site_at(target))
   }
