@@ -1,0 +1,72 @@
+// Which values the search picks, wherever the survey lies.
+
+import random
+import randomfield { Ellipsoid, Field, Grid, Measurement, Point, Search, Structure, Variogram }
+import ./helpers { simple, surface_from }
+
+const map_origin = Point { x: 500_000.0, y: 5_400_000.0 }
+
+fn at(x: F64, y: F64) -> Point { Point { x, y } }
+
+fn moved(point: Point, shift: Point) -> Point {
+  Point { x: point.x + shift.x, y: point.y + shift.y, z: point.z + shift.z }
+}
+
+fn moved_readings(readings: [Measurement], shift: Point) -> List<Measurement> {
+  readings.map(reading => Measurement { ..reading, at: moved(reading.at, shift) })
+}
+
+// Returns each value, to four decimals, that the target gets as the whole case is moved around.
+fn values_when_moved(search: Search, target: Point, readings: [Measurement]) -> List<F64> {
+  variogram = simple(:exponential, 1.0, 300.0)
+  var values = List<F64>()
+  for shift in Grid { columns: 20, rows: 20 }.points() + [map_origin] {
+    targets = [moved(target, shift)]
+    field = Field.new(moved_readings(readings, shift), targets, :normal(0.0), variogram, search)
+    values.push_unique(surface_from(field, [0], [0.0])[0].round_to(4))
+  }
+
+  values
+}
+
+fn five_at(x: F64, y: F64) -> Measurement { Measurement { at: at(x, y), value: 5.0 } }
+
+test "a measurement at the end of the minor axis is used, and one just past it isn't" {
+  search = Search { within: Ellipsoid.ellipse(100.0, 30.0, 90.0) }
+  expect values_when_moved(search, at(0.0, 1.0), [five_at(0.0, 31.0)]) == [3.7041]
+  expect values_when_moved(search, at(0.0, 1.0), [five_at(0.0, 31.000001)]) == [0.0]
+}
+
+test "a measurement on the edge between the axes is used" {
+  search = Search { within: Ellipsoid.ellipse(50.0, 15.0, 90.0) }
+  expect values_when_moved(search, at(0.0, 2.0), [five_at(30.0, 14.0)]) == [3.6195]
+}
+
+test "of two measurements on opposite sides, the first listed wins" {
+  search = Search { within: Ellipsoid.ellipse(25.0, 10.0, 45.0), max_neighbors: 1 }
+  (east, west) = (five_at(1.0, 5.0), Measurement { at: at(-1.0, 5.0), value: -5.0 })
+  expect values_when_moved(search, at(0.0, 5.0), [east, west]) == [4.9502]
+  expect values_when_moved(search, at(0.0, 5.0), [west, east]) == [-4.9502]
+}
+
+fn readme_surface(origin: Point) -> List<F64> {
+  readings = [
+    Measurement { at: at(5.0, 5.0), value: 12.5 },
+    Measurement { at: at(30.0, 20.0), value: 7.0 },
+  ]
+  targets = Grid { columns: 40, rows: 30, origin }.points()
+  range = Ellipsoid.ellipse(25.0, 10.0, 45.0)
+  variogram = Variogram { structures: [Structure { shape: :spherical, sill: 4.0, range }] }
+  search = Search { within: range }
+  field = Field.new(moved_readings(readings, origin), targets, :normal(10.0), variogram, search)
+
+  var rng = random.new(1), order = List.filled_by(targets.size, target => target)
+  rng.shuffle(edit order)
+  surface_from(field, order, targets.map(_ => rng.normal()))
+}
+
+test "README.md's example has the same surface in map coordinates" {
+  on_site = readme_surface(at(0.0, 0.0))
+  on_map = readme_surface(map_origin)
+  expect on_site == on_map
+}
