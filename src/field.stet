@@ -185,7 +185,7 @@ spec fn Field.keeps_to_limits(self, fit: Fit, site: Size, schedule: Schedule) ->
     and every (neighbor, _) in fit.weights {
       neighbor < min(points.size, turns.size)
         and turns[neighbor] < turns[site]
-        and @finder.search.reaches(points[site], points[neighbor])
+        and @finder.search.reaches(points[neighbor].minus(points[site]))
     }
 }
 

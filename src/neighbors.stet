@@ -8,10 +8,10 @@ import ./refusal { Refusal }
 // it, or on its edge. Nearness is relative to the ellipsoid's radius in that direction.
 pub data Search { within: Ellipsoid, max_neighbors: Int = 24 }
 
-// True if `point` is in the search's ellipsoid around `center`.
-pub spec fn Search.reaches(self, center: Point, point: Point) -> Bool {
-  frame = Frame.new(@within)
-  squared_distance(frame.place(center), frame.place(point)) <= @within.major * @within.major
+// True if a value at this offset from a target is in the search's ellipsoid around it.
+pub spec fn Search.reaches(self, offset: Point) -> Bool {
+  squared_distance(Frame.new(@within).place(offset), Point { x: 0.0 })
+    <= @within.major * @within.major
 }
 
 fn Search.squared_radius(self) -> F64 { @within.major * @within.major }

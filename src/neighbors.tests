@@ -37,12 +37,12 @@ test "a search that could find nothing is refused" {
   }) fails :bad_search
 }
 
-// The plain version looks at every known site.
+// The plain version looks at every known site, and only at its offset from the center.
 fn plain_neighbors(points: [Point], search: Search, center: Size, known: [Size]) -> List<Size> {
   frame = Frame.new(search.within)
   var near = List<(F64, Size)>()
   for site in known {
-    distance = squared_distance(frame.place(points[center]), frame.place(points[site]))
+    distance = squared_distance(frame.place(points[site].minus(points[center])), at(0.0, 0.0))
     if distance <= search.within.major * search.within.major { near.push((distance, site)) }
   }
 
@@ -52,11 +52,12 @@ fn plain_neighbors(points: [Point], search: Search, center: Size, known: [Size])
 
 test "the tree finds what looking at every site finds" (seed: u32, is_grid: Bool, is_round: Bool) {
   var rng = random.new(seed)
+  east = [0.0, 500_000.0, -4e15][rng.below(3)]
   points = List.filled_by(rng.below(100), _ => {
     if is_grid {
-      Point { x: F64(rng.below(10)), y: F64(rng.below(10)) }
+      Point { x: east + F64(rng.below(10)), y: F64(rng.below(10)) }
     } else {
-      Point { x: 10.0 * rng.float(), y: 3.0 * rng.normal(), z: rng.normal() }
+      Point { x: east + 10.0 * rng.float(), y: 3.0 * rng.normal(), z: rng.normal() }
     }
   })
 

@@ -70,3 +70,62 @@ test "README.md's example has the same surface in map coordinates" {
   on_map = readme_surface(map_origin)
   expect on_site == on_map
 }
+
+fn any_search(edit rng: random.Rng) -> Search {
+  radii = List.filled_by(3, _ => F64(rng.between(2, 15)) / F64(rng.between(1, 3)))
+  angles = List.filled_by(3, _ => [0.0, 45.0, 90.0, 360.0 * rng.float()][rng.below(4)])
+  within = Ellipsoid {
+    major: radii[0],
+    minor: radii[1],
+    vertical: radii[2],
+    azimuth: angles[0],
+    dip: angles[1],
+    roll: angles[2],
+  }
+
+  Search { within, max_neighbors: rng.between(1, 8) }
+}
+
+// Returns a point in quarters of a unit. A float holds those exactly up to 2^51, so no sum of two
+// such points is rounded.
+fn any_shift(edit rng: random.Rng) -> Point {
+  limit = 1 << rng.between(1, 51)
+  parts = List.filled_by(3, _ => F64(rng.between(-limit, limit)) / 4.0)
+  Point { x: parts[0], y: parts[1], z: parts[2] }
+}
+
+test "moving a survey without rounding leaves its surfaces the same" (seed: u32) {
+  var rng = random.new(seed)
+  search = any_search(edit rng)
+  range = any_search(edit rng).within
+  variogram = Variogram { structures: [Structure { shape: :exponential, sill: 1.0, range }] }
+
+  // A grid is full of ties.
+  var points = Grid { columns: 7, rows: 6, layers: 2, x_step: 0.5 }.points()
+  rng.shuffle(edit points)
+  readings = points[..5].map(point => Measurement { at: point, value: rng.normal() })
+
+  surfaces = [at(0.0, 0.0), any_shift(edit rng)].map(shift => {
+    targets = points.map(point => moved(point, shift))
+    var same = random.new(seed)
+    Field.new(moved_readings(readings, shift), targets, :normal(0.0), variogram, search)
+      .draw(1, edit same).surfaces
+  })
+
+  expect surfaces[0] == surfaces[1]
+}
+
+test "values at opposite offsets are equally near" (seed: u32) {
+  var rng = random.new(seed)
+  search = Search { ..any_search(edit rng), max_neighbors: 1 }
+  target = any_shift(edit rng)
+
+  // This is within the shortest radius that the search can have.
+  (x, y, z) = (each(-0.5, 0.5), each(0.0, 0.25), each(0.0, 0.25))
+  readings = [
+    Measurement { at: moved(target, Point { x, y, z }), value: 5.0 },
+    Measurement { at: moved(target, Point { x: -x, y: -y, z: -z }), value: -5.0 },
+  ]
+  field = Field.new(readings, [target], :normal(0.0), simple(:exponential, 1.0, 300.0), search)
+  expect surface_from(field, [0], [0.0])[0] > 0.0
+}
