@@ -13,16 +13,21 @@ internal fn Point.minus(self, other: Point) -> Point {
   Point { x: @x - other.x, y: @y - other.y, z: @z - other.z }
 }
 
+internal fn Point.plus(self, other: Point) -> Point {
+  Point { x: @x + other.x, y: @y + other.y, z: @z + other.z }
+}
+
+fn Point.abs(self) -> Point { Point { x: @x.abs(), y: @y.abs(), z: @z.abs() } }
+
 fn Point.times(self, factor: F64) -> Point {
   Point { x: @x * factor, y: @y * factor, z: @z * factor }
 }
 
 fn Point.dot(self, other: Point) -> F64 { @x * other.x + @y * other.y + @z * other.z }
 
-pub fn squared_distance(a: Point, b: Point) -> F64 {
-  offset = a.minus(b)
-  offset.dot(offset)
-}
+internal fn Point.squared_length(self) -> F64 { @dot(self) }
+
+pub fn squared_distance(a: Point, b: Point) -> F64 { a.minus(b).squared_length() }
 
 // How far something reaches in each direction. It has three radii, and three angles in degrees.
 pub data Ellipsoid {
@@ -69,6 +74,13 @@ pub fn Frame.new(ellipsoid: Ellipsoid) -> Frame {
 
 pub fn Frame.place(self, point: Point) -> Point {
   Point { x: @minor.dot(point), y: @major.dot(point), z: @vertical.dot(point) }
+}
+
+// Placing two points and subtracting rounds differently from placing their offset. Along each axis,
+// the difference is less than half the sum of the two points' margins.
+pub fn Frame.rounding_margin(self, point: Point) -> Point {
+  magnitudes = Frame { major: @major.abs(), minor: @minor.abs(), vertical: @vertical.abs() }
+  magnitudes.place(point.abs()).times(8.0 * F64.epsilon())
 }
 
 // Turns two perpendicular axes together, so that the first moves away from `up`.

@@ -1,49 +1,79 @@
 // A balanced k-d tree of every site. It's built once, so no order of visits can unbalance it.
+// Its boxes are in the search's frame, so that they suit a long, thin search at any angle.
 
 import sorted
-import ./geometry { Point, squared_distance }
+import ./geometry { Frame, Point }
 
 const max_leaf_size = 16
 
 pub const root = 1
 
-pub data Entry { site: Size, place: Point }
+pub data Entry { site: Size, point: Point }
 
-// The smallest box around the entries from `start` up to `end`.
-pub data Node { low: Point, high: Point, start: Size, end: Size }
+pub data Bounds { low: Point, high: Point }
+
+// A box around the point's place in the frame, with room for rounding.
+pub fn Bounds.around(point: Point, frame: Frame) -> Bounds {
+  (place, margin) = (frame.place(point), frame.rounding_margin(point))
+  Bounds { low: place.minus(margin), high: place.plus(margin) }
+}
+
+fn Bounds.include(edit self, other: Bounds) {
+  @low = lowest(@low, other.low)
+  @high = highest(@high, other.high)
+}
+
+// Even with rounding, no offset between points in the two boxes is shorter than this in the frame.
+pub fn Bounds.squared_gap(self, other: Bounds) -> F64 {
+  gaps = highest(@low.minus(other.high), other.low.minus(@high))
+  highest(gaps, Point { x: 0.0 }).squared_length()
+}
+
+// A box around the entries from `start` up to `end`.
+pub data Node { bounds: Bounds, start: Size, end: Size }
 
 pub fn Node.is_leaf(self) -> Bool { @end - @start <= max_leaf_size }
 
-// Even with rounding, no entry in the box is nearer to `point` than this.
-pub fn Node.squared_gap(self, point: Point) -> F64 {
-  squared_distance(point, highest(@low, lowest(point, @high)))
-}
-
 // The children of node n are 2n and 2n + 1.
 pub type KdTree {
-  pub readonly places: List<Point>,
+  pub readonly points: List<Point>,
   pub readonly entries: List<Entry>,
   pub readonly nodes: List<Node>,
   pub readonly leaf_of_site: List<Size>,
 }
   claim every entry in @entries {
-    entry.site < @places.size and identical(entry.place, @places[entry.site])
+    entry.site < @points.size and identical(entry.point, @points[entry.site])
   }
 
-pub fn KdTree.new(take places: List<Point>) -> KdTree {
-  claim identical(result.places, old places)
+pub fn KdTree.new(take points: List<Point>, frame: Frame) -> KdTree {
+  claim identical(result.points, old points)
 
-  var sites = List<Size>.filled_by(places.size, site => site), nodes = List<Node>()
-  split(places, edit sites, 0, root, edit nodes)
+  var sites = List<Size>.filled_by(points.size, site => site), nodes = List<Node>()
+  split(points.map(point => frame.place(point)), edit sites, 0, root, edit nodes)
 
-  var leaf_of_site = List<Size>.filled(places.size, root)
+  var leaf_of_site = List<Size>.filled(points.size, root)
   for index, node in nodes {
     if not node.is_leaf() { continue }
     for site in sites[node.start..node.end] { leaf_of_site[site] = index }
   }
 
-  entries = sites.map(site => Entry { site, place: places[site] })
-  KdTree { places, entries, nodes, leaf_of_site }
+  entries = sites.map(site => Entry { site, point: points[site] })
+  make_room_for_rounding(entries, frame, edit nodes)
+  KdTree { points, entries, nodes, leaf_of_site }
+}
+
+// This comes after splitting, or a wide margin could make a flat side look like the longest.
+fn make_room_for_rounding(entries: [Entry], frame: Frame, edit nodes: [Node]) {
+  for index in reverse root..nodes.size {
+    edit node = nodes[index]
+    if node.is_leaf() {
+      for entry in entries[node.start..node.end] {
+        node.bounds.include(Bounds.around(entry.point, frame))
+      }
+    }
+
+    if index > root { nodes[index / 2].bounds.include(nodes[index].bounds) }
+  }
 }
 
 // Makes node `index` and those below it. `start` is where these sites are in the whole list.
@@ -56,7 +86,7 @@ fn split(places: [Point], edit sites: [Size], start: Size, index: Size, edit nod
   if sites.size <= max_leaf_size { return }
 
   middle = sites.size / 2
-  axis = node.longest_axis()
+  axis = node.bounds.longest_axis()
   sorted.select_nth(edit sites, middle, (a, b) => along(axis, places[a]) < along(axis, places[b]))
   split(places, edit sites[..middle], start, 2 * index, edit nodes)
   split(places, edit sites[middle..], start + middle, 2 * index + 1, edit nodes)
@@ -70,12 +100,12 @@ fn enclose(places: [Point], sites: [Size], start: Size) -> Node {
     high = highest(high, places[site])
   }
 
-  Node { low, high, start, end: start + sites.size }
+  Node { bounds: Bounds { low, high }, start, end: start + sites.size }
 }
 
 type Axis = x | y | z
 
-fn Node.longest_axis(self) -> Axis {
+fn Bounds.longest_axis(self) -> Axis {
   sides = @high.minus(@low)
   if sides.x >= max(sides.y, sides.z) { :x } else if sides.y >= sides.z { :y } else { :z }
 }

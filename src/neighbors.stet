@@ -1,7 +1,7 @@
 // Finds the known sites that are nearest to a site, within the search limits.
 
-import ./geometry { Ellipsoid, Frame, Point, squared_distance }
-import ./kd_tree { KdTree, root }
+import ./geometry { Ellipsoid, Frame, Point }
+import ./kd_tree { Bounds, KdTree, root }
 import ./refusal { Refusal }
 
 // A value is drawn from the nearest `max_neighbors` known values that are in the ellipsoid around
@@ -10,20 +10,20 @@ pub data Search { within: Ellipsoid, max_neighbors: Int = 24 }
 
 // True if a value at this offset from a target is in the search's ellipsoid around it.
 pub spec fn Search.reaches(self, offset: Point) -> Bool {
-  squared_distance(Frame.new(@within).place(offset), Point { x: 0.0 })
-    <= @within.major * @within.major
+  Frame.new(@within).place(offset).squared_length() <= @within.major * @within.major
 }
 
 fn Search.squared_radius(self) -> F64 { @within.major * @within.major }
 
 // What a search needs that's the same for every surface.
-pub type Finder { pub readonly search: Search, tree: KdTree } where search.max_neighbors >= 1
+pub type Finder { pub readonly search: Search, frame: Frame, tree: KdTree }
+  where search.max_neighbors >= 1
+  claim identical(@frame, Frame.new(@search.within))
 
 // True if site i is at `points[i]`.
 pub spec fn Finder.indexes(self, points: [Point]) -> Bool {
-  @tree.places.size == points.size and every site, point in points {
-    identical(@tree.places[site], Frame.new(@search.within).place(point))
-  }
+  @tree.points.size == points.size
+    and every site, point in points { identical(@tree.points[site], point) }
 }
 
 pub fn Finder.new(points: [Point], search: Search) -> Finder fails Refusal {
@@ -32,7 +32,12 @@ pub fn Finder.new(points: [Point], search: Search) -> Finder fails Refusal {
   if search.max_neighbors < 1 or not search.within.is_usable() { fail :bad_search }
 
   frame = Frame.new(search.within)
-  Finder { search, tree: KdTree.new(points.map(point => frame.place(point))) }
+  Finder { search, frame, tree: KdTree.new(points, frame) }
+}
+
+// Only the offset is placed in the frame, so that rounding can't depend on where the survey lies.
+fn Finder.squared_distance(self, center: Point, point: Point) -> F64 {
+  @frame.place(point.minus(center)).squared_length()
 }
 
 // When each site gets its value, and the earliest such turn in each of the tree's nodes.
@@ -64,30 +69,34 @@ fn Neighbor.is_before(self, other: Neighbor) -> Bool {
     or (@squared_distance == other.squared_distance and @site < other.site)
 }
 
-type Query { center: Point, turn: Int }
+type Query { center: Point, bounds: Bounds, turn: Int }
+
+fn Finder.query(self, site: Size, schedule: Schedule) -> Query {
+  require site < @tree.points.size, site < schedule.turns.size
+
+  center = @tree.points[site]
+  Query { center, bounds: Bounds.around(center, @frame), turn: schedule.turns[site] }
+}
 
 spec fn Finder.admits(self, query: Query, schedule: Schedule, neighbor: Neighbor) -> Bool {
-  neighbor.site < @tree.places.size
+  neighbor.site < @tree.points.size
     and neighbor.site < schedule.turns.size
     and schedule.turns[neighbor.site] < query.turn
     and identical(
       neighbor.squared_distance,
-      squared_distance(query.center, @tree.places[neighbor.site]),
+      @squared_distance(query.center, @tree.points[neighbor.site]),
     )
     and neighbor.squared_distance <= @search.squared_radius()
 }
 
 // Replaces `found` with the site's neighbors among those that have an earlier turn, nearest first.
 pub fn Finder.find(self, site: Size, schedule: Schedule, edit found: List<Neighbor>) {
-  require site < @tree.places.size, site < schedule.turns.size
+  require site < @tree.points.size, site < schedule.turns.size
   claim found.size <= @search.max_neighbors
-  claim every neighbor in found {
-    @admits(Query { center: @tree.places[site], turn: schedule.turns[site] }, schedule, neighbor)
-  }
+  claim every neighbor in found { @admits(@query(site, schedule), schedule, neighbor) }
 
-  query = Query { center: @tree.places[site], turn: schedule.turns[site] }
   found.clear()
-  @search_node(root, query, schedule, edit found)
+  @search_node(root, @query(site, schedule), schedule, edit found)
 }
 
 fn Finder.search_node(
@@ -107,7 +116,7 @@ fn Finder.search_node(
   node = @tree.nodes[index]
   if node.is_leaf() {
     for entry in @tree.entries[node.start..node.end] {
-      distance = squared_distance(query.center, entry.place)
+      distance = @squared_distance(query.center, entry.point)
       if (schedule.turns[entry.site] < query.turn) & (distance <= @cutoff(found)) {
         @offer(Neighbor { site: entry.site, squared_distance: distance }, edit found)
       }
@@ -118,8 +127,8 @@ fn Finder.search_node(
 
   // The nearer child goes first, since what it holds often rules out the other.
   gaps = [
-    @tree.nodes[2 * index].squared_gap(query.center),
-    @tree.nodes[2 * index + 1].squared_gap(query.center),
+    @tree.nodes[2 * index].bounds.squared_gap(query.bounds),
+    @tree.nodes[2 * index + 1].bounds.squared_gap(query.bounds),
   ]
   nearer = Int(gaps[1] < gaps[0])
   for side in [nearer, 1 - nearer] {

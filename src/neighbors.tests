@@ -42,7 +42,7 @@ fn plain_neighbors(points: [Point], search: Search, center: Size, known: [Size])
   frame = Frame.new(search.within)
   var near = List<(F64, Size)>()
   for site in known {
-    distance = squared_distance(frame.place(points[site].minus(points[center])), at(0.0, 0.0))
+    distance = frame.place(points[site].minus(points[center])).squared_length()
     if distance <= search.within.major * search.within.major { near.push((distance, site)) }
   }
 
