@@ -42,6 +42,16 @@ test "a measurement on the edge between the axes is used" {
   expect values_when_moved(search, at(0.0, 2.0), [five_at(30.0, 14.0)]) == [3.6195]
 }
 
+test "a measurement on the edge is used when one radius doesn't divide the other" {
+  search = Search { within: Ellipsoid.ellipse(29.0, 7.0, 90.0) }
+  expect values_when_moved(search, at(0.0, 1.0), [five_at(0.0, 8.0)]) == [4.662]
+}
+
+test "a measurement on the edge of a turned sphere is used" {
+  search = Search { within: Ellipsoid { ..Ellipsoid.sphere(5.0), azimuth: each(30.0, 15.0) } }
+  expect values_when_moved(search, at(0.0, 1.0), [five_at(3.0, 5.0)]) == [4.7561]
+}
+
 test "of two measurements on opposite sides, the first listed wins" {
   search = Search { within: Ellipsoid.ellipse(25.0, 10.0, 45.0), max_neighbors: 1 }
   (east, west) = (five_at(1.0, 5.0), Measurement { at: at(-1.0, 5.0), value: -5.0 })
