@@ -200,8 +200,11 @@ fn Field.fit_all(self, sites: [Size], schedule: Schedule, edit fits: List<Fit>) 
   fits.grow_to(sites.size, Fit {})
 
   var scratch = Scratch { kriging: Kriging.new(@variogram) }
-  for step in by_region {
+  for done, step in by_region {
     invariant fits.size >= sites.size
+    invariant every earlier in by_region[..done] {
+      0 <= earlier < sites.size and @keeps_to_limits(fits[earlier], sites[earlier], schedule)
+    }
 
     @fit_site(sites[step], schedule, edit scratch, edit fits[step])
   }

@@ -54,11 +54,13 @@ internal fn Ellipsoid.is_usable(self) -> Bool {
     and [@azimuth, @dip, @roll].all(numbers.is_usable)
 }
 
-// Turns and stretches space so that an ellipsoid becomes a sphere with its major radius. It doesn't
-// scale to a radius of 1, so that a plain sphere leaves coordinates exactly as they were.
+// Turns and stretches space so that an ellipsoid becomes a sphere.
 pub type Frame { major: Point, minor: Point, vertical: Point }
 
-pub fn Frame.new(ellipsoid: Ellipsoid) -> Frame {
+// The sphere has the major radius and not 1, so that a plain one leaves coordinates as they were.
+pub fn Frame.new(ellipsoid: Ellipsoid) -> Frame { Frame.with_radius(ellipsoid, ellipsoid.major) }
+
+pub fn Frame.with_radius(ellipsoid: Ellipsoid, radius: F64) -> Frame {
   (sin_azimuth, cos_azimuth) = sin_and_cos(ellipsoid.azimuth)
   ahead = Point { x: sin_azimuth, y: cos_azimuth }
   right = Point { x: cos_azimuth, y: -sin_azimuth }
@@ -66,9 +68,9 @@ pub fn Frame.new(ellipsoid: Ellipsoid) -> Frame {
   (minor, vertical) = tilt(right, up, ellipsoid.roll)
 
   Frame {
-    major,
-    minor: minor.times(ellipsoid.major / ellipsoid.minor),
-    vertical: vertical.times(ellipsoid.major / ellipsoid.vertical),
+    major: major.times(radius / ellipsoid.major),
+    minor: minor.times(radius / ellipsoid.minor),
+    vertical: vertical.times(radius / ellipsoid.vertical),
   }
 }
 

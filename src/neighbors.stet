@@ -1,7 +1,8 @@
 // Finds the known sites that are nearest to a site, within the search limits.
 
-import ./geometry { Ellipsoid, Frame, Point }
+import ./geometry { Ellipsoid, Point }
 import ./kd_tree { Bounds, KdTree, root }
+import ./metric { Metric, SquaredDistance }
 import ./refusal { Refusal }
 
 // A value is drawn from the nearest `max_neighbors` known values that are in the ellipsoid around
@@ -10,15 +11,14 @@ pub data Search { within: Ellipsoid, max_neighbors: Int = 24 }
 
 // True if a value at this offset from a target is in the search's ellipsoid around it.
 pub spec fn Search.reaches(self, offset: Point) -> Bool {
-  Frame.new(@within).place(offset).squared_length() <= @within.major * @within.major
+  metric = Metric.new(@within)
+  metric.squared_distance(offset) <= metric.edge
 }
 
-fn Search.squared_radius(self) -> F64 { @within.major * @within.major }
-
 // What a search needs that's the same for every surface.
-pub type Finder { pub readonly search: Search, frame: Frame, tree: KdTree }
+pub type Finder { pub readonly search: Search, metric: Metric, tree: KdTree }
   where search.max_neighbors >= 1
-  claim identical(@frame, Frame.new(@search.within))
+  claim identical(@metric, Metric.new(@search.within))
 
 // True if site i is at `points[i]`.
 pub spec fn Finder.indexes(self, points: [Point]) -> Bool {
@@ -31,13 +31,8 @@ pub fn Finder.new(points: [Point], search: Search) -> Finder fails Refusal {
 
   if search.max_neighbors < 1 or not search.within.is_usable() { fail :bad_search }
 
-  frame = Frame.new(search.within)
-  Finder { search, frame, tree: KdTree.new(points, frame) }
-}
-
-// Only the offset is placed in the frame, so that rounding can't depend on where the survey lies.
-fn Finder.squared_distance(self, center: Point, point: Point) -> F64 {
-  @frame.place(point.minus(center)).squared_length()
+  metric = Metric.new(search.within)
+  Finder { search, metric, tree: KdTree.new(points, metric.frame) }
 }
 
 // When each site gets its value, and the earliest such turn in each of the tree's nodes.
@@ -61,7 +56,7 @@ pub fn Finder.schedule(self, take turns: List<Int>) -> Schedule {
 // Sorting sites by this brings together those that are near each other.
 pub fn Finder.region_of(self, site: Size) -> Int { @tree.leaf_of_site[site] }
 
-pub data Neighbor { site: Size, squared_distance: F64 }
+pub data Neighbor { site: Size, squared_distance: SquaredDistance }
 
 // A tie goes to the lower site, so to a measurement before a drawn value.
 fn Neighbor.is_before(self, other: Neighbor) -> Bool {
@@ -75,7 +70,7 @@ fn Finder.query(self, site: Size, schedule: Schedule) -> Query {
   require site < @tree.points.size, site < schedule.turns.size
 
   center = @tree.points[site]
-  Query { center, bounds: Bounds.around(center, @frame), turn: schedule.turns[site] }
+  Query { center, bounds: Bounds.around(center, @metric.frame), turn: schedule.turns[site] }
 }
 
 spec fn Finder.admits(self, query: Query, schedule: Schedule, neighbor: Neighbor) -> Bool {
@@ -84,9 +79,9 @@ spec fn Finder.admits(self, query: Query, schedule: Schedule, neighbor: Neighbor
     and schedule.turns[neighbor.site] < query.turn
     and identical(
       neighbor.squared_distance,
-      @squared_distance(query.center, @tree.points[neighbor.site]),
+      @metric.squared_distance(@tree.points[neighbor.site].minus(query.center)),
     )
-    and neighbor.squared_distance <= @search.squared_radius()
+    and neighbor.squared_distance <= @metric.edge
 }
 
 // Replaces `found` with the site's neighbors among those that have an earlier turn, nearest first.
@@ -116,10 +111,12 @@ fn Finder.search_node(
   node = @tree.nodes[index]
   if node.is_leaf() {
     for entry in @tree.entries[node.start..node.end] {
-      distance = @squared_distance(query.center, entry.point)
-      if (schedule.turns[entry.site] < query.turn) & (distance <= @cutoff(found)) {
-        @offer(Neighbor { site: entry.site, squared_distance: distance }, edit found)
-      }
+      if schedule.turns[entry.site] >= query.turn { continue }
+      offset = entry.point.minus(query.center)
+      if @metric.lower_bound(offset) > @cutoff(found) { continue }
+
+      neighbor = Neighbor { site: entry.site, squared_distance: @metric.squared_distance(offset) }
+      if neighbor.squared_distance <= @metric.edge { @offer(neighbor, edit found) }
     }
 
     return
@@ -143,9 +140,9 @@ fn Finder.search_node(
 // Returns the squared distance beyond which a site can't join those that were found.
 fn Finder.cutoff(self, found: [Neighbor]) -> F64 {
   if found.size < @search.max_neighbors {
-    @search.squared_radius()
+    @metric.edge.rounded
   } else {
-    found[found.size - 1].squared_distance
+    found[found.size - 1].squared_distance.rounded
   }
 }
 

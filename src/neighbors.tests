@@ -47,11 +47,11 @@ test "a search that could find nothing is refused" {
 
 // The plain version looks at every known site, and only at its offset from the center.
 fn plain_neighbors(points: [Point], search: Search, center: Size, known: [Size]) -> List<Size> {
-  frame = Frame.new(search.within)
-  var near = List<(F64, Size)>()
+  metric = Metric.new(search.within)
+  var near = List<(SquaredDistance, Size)>()
   for site in known {
-    distance = frame.place(points[site].minus(points[center])).squared_length()
-    if distance <= search.within.major * search.within.major { near.push((distance, site)) }
+    distance = metric.squared_distance(points[site].minus(points[center]))
+    if distance <= metric.edge { near.push((distance, site)) }
   }
 
   near.sort_by(pair => pair)
