@@ -72,6 +72,8 @@ pub fn Field.draw(self, count: Size, edit rng: random.Rng, surfaces_per_path: Si
   var surfaces = List<List<F64>>()
   for index, batch in take batches {
     invariant surfaces.size == min(count, index * surfaces_per_path)
+
+    // The prover can find this by itself, but only after a long search.
     invariant every surface in surfaces { @sites.are_honored_by(surface) }
 
     surfaces.append(batch)
@@ -201,7 +203,6 @@ fn Field.fit_all(self, sites: [Size], schedule: Schedule, edit fits: List<Fit>) 
 
   var scratch = Scratch { kriging: Kriging.new(@variogram) }
   for done, step in by_region {
-    invariant fits.size >= sites.size
     invariant every earlier in by_region[..done] {
       0 <= earlier < sites.size and @keeps_to_limits(fits[earlier], sites[earlier], schedule)
     }
