@@ -1,20 +1,22 @@
 # Notes
 
 ## Open questions
-- **What is "one location"?** Here it's equal coordinates, with no tolerance, since any tolerance would depend on the caller's units. A measurement isn't moved to the nearest target.
-- **Does a value that equals the threshold exceed it?** Here it doesn't.
-- **Which distribution is fitted to the neighbors?** Here it's simple kriging's, around one mean for the whole field. There's no trend or local mean.
+- **Where rounding settles the search's edge, may it let in a value that's outside by a rounding error?** Here it may, within README.md's limit, and that's the only exception to rule 3. Always leaning inward would drop values that were meant to be on the edge, such as (0.3, 0.4) in a radius of 0.5.
 
 ## Rules that must always hold
 1. Wherever I measured, every surface has exactly the value that I measured.
 2. Every target is filled once: none is skipped, and none is drawn again.
-3. A value is drawn only from neighbors that are within my search limits, and whose values are already known.
+3. A value that's outside my search limits is never a neighbor, and nor is one that isn't known yet.
 4. If I give two different values for one location, I'm told so, and get no surfaces.
 5. The exceedance counts are what I'd get by counting the surfaces myself.
 6. Between the measurements, the surfaces vary as my model says, in each direction.
 7. The same inputs and the same random numbers give me the same surfaces.
+8. Moving all my measurements and targets by the same amount, without rounding any coordinate, leaves my surfaces the same.
 
 ## Other rules
+- "One location" means equal coordinates, with no tolerance. A measurement isn't moved to the nearest target.
+- A value that equals the threshold doesn't exceed it.
+- The distribution that's fitted to the neighbors is simple kriging's, around one mean for the whole field. There's no trend or local mean.
 - A measurement that repeats another's location and value counts once. Targets at one location get one value, and 0.0 and -0.0 are the same coordinate.
 - A grid's nodes are worked out in decimal, so three steps of 0.1 land on a measurement at 0.3. If that takes more than about 18 digits, they're worked out in floats.
 - Measurements and drawn values share `max_neighbors`. Among equally near ones, a measurement comes first, and then whichever was listed first.
