@@ -1,4 +1,3 @@
-import arrays
 import random
 
 // Returns the neighbors of site 0, when all of the other sites are known.
@@ -138,7 +137,8 @@ test "with whole numbers, the search finds what exact arithmetic finds" (seed: u
 
   var offsets: List<[Int; 3]> = [[0, 0, 0]]
   for _ in 0..300 {
-    var offset = arrays.map(along, radius => radius / steps * rng.between(-steps, steps))
+    var offset = [0; 3]
+    for axis, radius in along { offset[axis] = radius / steps * rng.between(-steps, steps) }
     if rng.below(4) == 0 { offset[rng.below(3)] += 1 }
     offsets.push(offset)
   }
