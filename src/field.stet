@@ -73,9 +73,6 @@ pub fn Field.draw(self, count: Size, edit rng: random.Rng, surfaces_per_path: Si
   for index, batch in take batches {
     invariant surfaces.size == min(count, index * surfaces_per_path)
 
-    // The prover can find this by itself, but only after a long search.
-    invariant every surface in surfaces { @sites.are_honored_by(surface) }
-
     surfaces.append(batch)
   }
 
