@@ -8,8 +8,7 @@ import ./geometry { Point }
 import ./kriging { Kriging }
 import ./neighbors { Finder, Neighbor, Schedule, Search }
 import ./path {
-  RandomNumbers, fills_each_target_once, lists_every_target, path_through, random_order,
-  turns_along,
+  RandomNumbers, visits_each_site_once, lists_every_target, path_through, random_order, turns_along,
 }
 import ./refusal { Refusal }
 import ./sites { Measurement, Sites }
@@ -143,7 +142,7 @@ const leg_count = 16
 
 // Visits each target on the path in turn, and returns a run of `count` scores for each site.
 fn Field.walk(self, path: [Int], normals: [F64], count: Size) -> List<F64> {
-  proved require fills_each_target_once(@sites, path)
+  proved require visits_each_site_once(@sites, path)
 
   schedule = @finder.schedule(turns_along(@sites, path))
 

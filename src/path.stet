@@ -28,31 +28,37 @@ pub fn random_order(target_count: Size, edit rng: random.Rng) -> List<Int> {
   order
 }
 
-pub spec fn visits(sites: Sites, path: [Int], site: Int) -> Int {
-  path.count(target => sites.of_target.get(target) is some(visited) and visited == site)
+// True if the path visits each unmeasured site once, and no measured one.
+pub spec fn visits_each_site_once(sites: Sites, path: [Int]) -> Bool {
+  repeats_no_site(sites, path)
+    and every site in 0..sites.points.size { is_known_after(sites, path, site) }
 }
 
-// True if the path visits each target's site once, or never if that site was measured.
-pub spec fn fills_each_target_once(sites: Sites, path: [Int]) -> Bool {
-  every target in 0..sites.of_target.size {
-    visits(sites, path, sites.of_target[target])
-      == Int(sites.of_target[target] >= sites.measured_values.size)
+// True if each step is to a target whose site has no value yet.
+pub spec fn repeats_no_site(sites: Sites, path: [Int]) -> Bool {
+  every step, target in path {
+    0 <= target < sites.of_target.size
+      and not is_known_after(sites, path[..step], sites.of_target[target])
+  }
+}
+
+// True if the site was measured, or is visited in these steps.
+pub spec fn is_known_after(sites: Sites, steps: [Int], site: Int) -> Bool {
+  0 <= site < sites.measured_values.size or any target in steps {
+    0 <= target < sites.of_target.size and sites.of_target[target] == site
   }
 }
 
 // Returns the targets in `order` that need a value drawn, which is the first at each unmeasured
 // site.
 pub fn path_through(sites: Sites, order: [Int]) -> List<Int> {
-  claim if lists_every_target(order, sites.of_target.size) { fills_each_target_once(sites, result) }
+  claim if lists_every_target(order, sites.of_target.size) { visits_each_site_once(sites, result) }
 
   var is_taken = List.filled_by(sites.points.size, site => site < sites.measured_values.size)
   var path = List<Int>()
   for done, target in order {
-    invariant every site, taken in is_taken {
-      visits(sites, path, site) == Int(taken and site >= sites.measured_values.size)
-    }
-
-    invariant every site in 0..sites.measured_values.size { is_taken[site] }
+    invariant every site, taken in is_taken { taken == is_known_after(sites, path, site) }
+    invariant repeats_no_site(sites, path)
     invariant every earlier in order[..done] {
       0 <= earlier < sites.of_target.size and is_taken[sites.of_target[earlier]]
     }
@@ -66,9 +72,24 @@ pub fn path_through(sites: Sites, order: [Int]) -> List<Int> {
   path
 }
 
-// Returns the step of the path at which each site gets its value. That's -1 for a measured one.
+// True if each site's turn is the step of the path that visits it, or -1 if it was measured.
+pub spec fn are_turns_along(sites: Sites, path: [Int], turns: [Int]) -> Bool {
+  turns.size == sites.points.size
+    and every site in 0..sites.measured_values.size { turns[site] == -1 }
+    and every step, target in path {
+      0 <= target < sites.of_target.size and turns[sites.of_target[target]] == step
+    }
+}
+
 pub fn turns_along(sites: Sites, path: [Int]) -> List<Int> {
+  claim if repeats_no_site(sites, path) { are_turns_along(sites, path, result) }
+
   var turns = List.filled(sites.points.size, -1)
-  for step, target in path { turns[sites.of_target[target]] = step }
+  for step, target in path {
+    invariant if repeats_no_site(sites, path) { are_turns_along(sites, path[..step], turns) }
+
+    turns[sites.of_target[target]] = step
+  }
+
   turns
 }

@@ -16,6 +16,7 @@ pub type Sites {
 }
   claim @measured_values.size <= @points.size
   claim every site in @of_target { site < @points.size }
+  claim every site in @measured_values.size..@points.size { @of_target.has(site) }
 
 pub spec fn are_consistent(measurements: [Measurement]) -> Bool {
   every a in measurements {
@@ -111,6 +112,7 @@ fn number_measurements(measurements: [Measurement], edit numbering: Numbering) -
 fn number_targets(targets: [Point], edit numbering: Numbering) -> List<Size> {
   claim result.size == targets.size and numbering.extends(old numbering)
   claim every index, target in targets { numbering.sites.get(key_of(target)) == result[index] }
+  claim every site in (old numbering).points.size..numbering.points.size { result.has(site) }
 
   var sites = List<Size>()
   for index, target in targets {
