@@ -8,9 +8,11 @@ import ./geometry { Point }
 import ./kriging { Kriging }
 import ./neighbors { Finder, Neighbor, Schedule, Search }
 import ./path {
-  RandomNumbers, visits_each_site_once, lists_every_target, path_through, random_order, turns_along,
+  RandomNumbers, earlier_turns_are_known, is_known_after, lists_every_target, path_through,
+  random_order, turns_along, visits_each_site_once,
 }
 import ./refusal { Refusal }
+import ./scores { Draw, Fit, Scores }
 import ./sites { Measurement, Sites }
 import ./variogram { Variogram }
 
@@ -23,6 +25,7 @@ pub type Field {
   measured_scores: List<F64>,
 }
   claim @finder.indexes(@sites.points)
+  claim @measured_scores.size == @sites.measured_values.size
 
 pub fn Field.new(
   measurements: [Measurement],
@@ -124,15 +127,16 @@ fn Field.surfaces_along(self, order: [Int], normals: [F64], count: Size) -> List
   scores = @walk(path_through(@sites, order), normals, count)
   if has_run_away(scores, @measured_scores, normals) { fail :unstable }
 
-  List.filled_by(count, index => @surface_of(scores, index, count))
+  List.filled_by(count, index => @surface_of(scores, index))
 }
 
 // A measured value is copied, since converting it to a score and back would round it.
-fn Field.surface_of(self, scores: [F64], index: Size, count: Size) -> List<F64> {
+fn Field.surface_of(self, scores: Scores, index: Size) -> List<F64> {
+  proved require index < scores.count and every site in 0..@sites.points.size { scores.knows(site) }
   claim @sites.are_honored_by(result)
 
   @sites.of_target.map(site => {
-    @sites.measured_values.get(site) else @scale.value_of(scores[site * count + index])
+    @sites.measured_values.get(site) else @scale.value_of(scores.get(site, index))
   })
 }
 
@@ -140,50 +144,77 @@ fn Field.surface_of(self, scores: [F64], index: Size, count: Size) -> List<F64> 
 // memory.
 const leg_count = 16
 
-// Visits each target on the path in turn, and returns a run of `count` scores for each site.
-fn Field.walk(self, path: [Int], normals: [F64], count: Size) -> List<F64> {
+// Draws the site of each target on the path in turn.
+fn Field.walk(self, path: [Int], normals: [F64], count: Size) -> Scores {
   proved require visits_each_site_once(@sites, path)
+  claim result.count == count and @has_walked(path, normals, result)
 
   schedule = @finder.schedule(turns_along(@sites, path))
+  var scores = Scores.new(@sites.points.size, @measured_scores, count)
+  var fits = List<Fit>(), start = 0
+  while start < path.size {
+    invariant 0 <= start <= path.size
+    invariant scores.count == count and @has_walked(path[..start], normals, scores)
+    decreases path.size - start
 
-  // A site that was skipped or read too early would leave a NaN, which `has_run_away` refuses.
-  var scores = List.filled(@sites.points.size * count, F64.nan())
-  for site, score in @measured_scores { scores.chunk(site, count).fill(score) }
-
-  var fits = List<Fit>(), drawn = List.filled(count, 0.0)
-  for leg in path.chunks(path.size / leg_count + 1) {
+    leg = path[start..].first_items(path.size / leg_count + 1)
     @fit_all(leg.map(target => @sites.of_target[target]), schedule, edit fits)
     for step, target in leg {
-      fits[step].draw(scores, normals.chunk(target, count), edit drawn)
-      scores.chunk(@sites.of_target[target], count).copy_from(drawn)
+      invariant scores.count == count and @has_walked(path[..start + step], normals, scores)
+
+      prove @keeps_to_limits(fits[step], @sites.of_target[target], schedule)
+      prove target == path[start + step]
+      proof earlier_turns_are_known(@sites, path, schedule.turns, start + step)
+      scores.draw(fits[step], normals.chunk(target, count))
     }
+
+    start += leg.size
   }
 
   scores
 }
 
-// The distribution of one site's score: a weight for each neighboring site, and the spread.
-type Fit { weights: List<(Size, F64)> = [], spread: F64 = 1.0 }
+// True if the scores came from the measurements and from one draw for each of these steps.
+spec fn Field.has_walked(self, steps: [Int], normals: [F64], scores: Scores) -> Bool {
+  scores.is_known.size == @sites.points.size
+    and every site, is_known in scores.is_known { is_known == is_known_after(@sites, steps, site) }
+    and every site, score in @measured_scores {
+      every surface in 0..scores.count { identical(scores.score(site, surface), score) }
+    }
+    and scores.draws.size == steps.size
+    and every step, draw in scores.draws {
+      @is_draw_for(draw, steps[step], normals, scores.count)
+        and every (neighbor, _) in draw.fit.weights {
+          is_known_after(@sites, steps[..step], neighbor)
+        }
+    }
+}
 
-// Draws the site's score on each of the surfaces.
-fn Fit.draw(self, scores: [F64], normals: [F64], edit drawn: [F64]) {
-  require normals.size == drawn.size
+// True if the draw had the target's own fit and its own normal numbers.
+spec fn Field.is_draw_for(self, draw: Draw, target: Int, normals: [F64], count: Int) -> Bool {
+  0 <= target < @sites.of_target.size
+    and draw.fit.site == @sites.of_target[target]
+    and @is_within_search(draw.fit)
+    and 0 <= target * count <= target * count + count <= normals.size
+    and identical(draw.normals, normals[target * count..target * count + count])
+}
 
-  for i, normal in normals { drawn[i] = @spread * normal }
-  for (neighbor, weight) in @weights {
-    for i, score in scores.chunk(neighbor, drawn.size) { drawn[i] += weight * score }
-  }
+spec fn Field.is_within_search(self, fit: Fit) -> Bool {
+  points = @sites.points
+  fit.site < points.size
+    and fit.weights.size <= @finder.search.max_neighbors
+    and every (neighbor, _) in fit.weights {
+      neighbor < points.size and @finder.search.reaches(points[neighbor].minus(points[fit.site]))
+    }
 }
 
 spec fn Field.keeps_to_limits(self, fit: Fit, site: Size, schedule: Schedule) -> Bool {
-  points = @sites.points
   turns = schedule.turns
-  site < min(points.size, turns.size)
-    and fit.weights.size <= @finder.search.max_neighbors
+  fit.site == site
+    and @is_within_search(fit)
+    and site < turns.size
     and every (neighbor, _) in fit.weights {
-      neighbor < min(points.size, turns.size)
-        and turns[neighbor] < turns[site]
-        and @finder.search.reaches(points[neighbor].minus(points[site]))
+      neighbor < turns.size and turns[neighbor] < turns[site]
     }
 }
 
@@ -222,6 +253,7 @@ fn Field.fit_site(self, site: Size, schedule: Schedule, edit scratch: Scratch, e
 
   scratch.kriging.fit(scratch.offsets)
 
+  fit.site = site
   fit.spread = scratch.kriging.spread
   fit.weights.clear()
   for i, neighbor in scratch.neighbors {
@@ -237,9 +269,11 @@ const max_overshoot = 3.0
 const max_luck = 10.0
 
 // A very smooth model can magnify errors at each step, most of all if the order isn't random.
-fn has_run_away(scores: [F64], measured_scores: [F64], normals: [F64]) -> Bool {
+fn has_run_away(scores: Scores, measured_scores: [F64], normals: [F64]) -> Bool {
+  proved require every is_known in scores.is_known { is_known }
+
   limit = max_overshoot * max(largest_size(measured_scores), largest_size(normals)) + max_luck
-  not scores.all(score => score.abs() <= limit)
+  not scores.are_within(limit)
 }
 
 fn largest_size(numbers: [F64]) -> F64 {

@@ -93,3 +93,9 @@ pub fn turns_along(sites: Sites, path: [Int]) -> List<Int> {
 
   turns
 }
+
+pub proof fn earlier_turns_are_known(sites: Sites, path: [Int], turns: [Int], step: Int) {
+  require visits_each_site_once(sites, path), are_turns_along(sites, path, turns)
+  require 0 <= step < path.size
+  claim every site, turn in turns { (turn < step) == is_known_after(sites, path[..step], site) }
+}

@@ -1,0 +1,106 @@
+// The scores of the surfaces on one path. Every caller has to prove that it reads only the sites
+// that have their scores, and draws only those that don't.
+
+// The distribution of one site's score: a weight for each neighboring site, and the spread.
+pub data Fit { site: Size = 0, weights: List<(Size, F64)> = [], spread: F64 = 1.0 }
+
+// A fit that was drawn from, and the normal number that each surface used.
+pub spec data Draw { fit: Fit, normals: List<F64> }
+
+// `values` has a run of `count` scores for each site, and `run` is space for the one being drawn.
+pub type Scores {
+  pub readonly count: Size,
+  pub readonly is_known: ProofOnly<List<Bool>>,
+  pub readonly draws: ProofOnly<List<Draw>> = proof_only([]),
+  values: List<F64>,
+  run: List<F64>,
+}
+  claim @values.size == @is_known.size * @count and @run.size == @count
+
+pub spec fn Scores.knows(self, site: Int) -> Bool { 0 <= site < @is_known.size and @is_known[site] }
+
+// Starts with just the measured sites known, which come first.
+pub fn Scores.new(site_count: Size, measured: [F64], count: Size) -> Scores {
+  claim result.count == count and result.is_known.size == site_count and result.draws.size == 0
+  claim every site, is_known in result.is_known { is_known == (site < measured.size) }
+  claim every site, score in measured {
+    every surface in 0..count { identical(result.score(site, surface), score) }
+  }
+
+  // No unknown score is ever read. A NaN makes a slip show in the tests too, before any proof.
+  var values = List.filled(site_count * count, F64.nan())
+  for site, score in measured { values.chunk(site, count).fill(score) }
+
+  spec is_known = range_list(0, site_count).map(site => site < measured.size)
+  Scores { count, is_known: proof_only(is_known), values, run: List.filled(count, 0.0) }
+}
+
+pub spec fn Scores.score(self, site: Int, surface: Int) -> F64 {
+  @values.get(site * @count + surface) else F64.nan()
+}
+
+pub fn Scores.get(self, site: Size, surface: Size) -> F64 {
+  proved require @knows(site) and surface < @count
+  claim identical(result, @score(site, surface))
+
+  @values[site * @count + surface]
+}
+
+// This is false if a score is NaN.
+pub fn Scores.are_within(self, limit: F64) -> Bool {
+  proved require every is_known in @is_known { is_known }
+
+  @values.all(score => score.abs() <= limit)
+}
+
+// Adds each neighbor's score on this surface, times its weight, to `start`.
+pub spec fn Scores.weighted_sum(self, start: F64, weights: [(Size, F64)], surface: Int) -> F64 {
+  (neighbor, weight) = weights.last() else return start
+  @weighted_sum(start, weights[..weights.size - 1], surface) + weight * @score(neighbor, surface)
+}
+
+// Draws the score of the fit's site on each of the surfaces.
+pub fn Scores.draw(edit self, fit: Fit, normals: [F64]) {
+  require normals.size == @count
+  proved require fit.site < @is_known.size and not @knows(fit.site)
+  proved require every (neighbor, _) in fit.weights { @knows(neighbor) }
+
+  spec earlier = old self
+  claim @count == earlier.count and @is_known == earlier.is_known.with_item_at(fit.site, true)
+  claim identical(@draws, earlier.draws + [Draw { fit, normals }])
+  claim every surface, normal in normals {
+    identical(
+      @score(fit.site, surface),
+      earlier.weighted_sum(fit.spread * normal, fit.weights, surface),
+    )
+  }
+
+  claim every site in 0..@is_known.size {
+    every surface in 0..@count {
+      site == fit.site or identical(@score(site, surface), earlier.score(site, surface))
+    }
+  }
+
+  for surface, normal in normals { @run[surface] = fit.spread * normal }
+  for done, (neighbor, weight) in fit.weights {
+    invariant every surface, normal in normals {
+      identical(
+        @run[surface],
+        earlier.weighted_sum(fit.spread * normal, fit.weights[..done], surface),
+      )
+    }
+
+    add_weighted(@values.chunk(neighbor, @count), weight, edit @run)
+  }
+
+  @values.chunk(fit.site, @count).copy_from(@run)
+  @is_known = proof_only(@is_known.with_item_at(fit.site, true))
+  @draws = proof_only(@draws + [Draw { fit, normals }])
+}
+
+fn add_weighted(scores: [F64], weight: F64, edit totals: [F64]) {
+  require scores.size == totals.size
+  claim every i, score in scores { identical(totals[i], (old totals)[i] + weight * score) }
+
+  for i, score in scores { totals[i] += weight * score }
+}
