@@ -16,6 +16,7 @@ pub type Scores {
   run: List<F64>,
 }
   claim @values.size == @is_known.size * @count and @run.size == @count
+  claim every draw in @draws { @agrees_with(draw) }
 
 pub spec fn Scores.knows(self, site: Int) -> Bool { 0 <= site < @is_known.size and @is_known[site] }
 
@@ -53,10 +54,28 @@ pub fn Scores.are_within(self, limit: F64) -> Bool {
   @values.all(score => score.abs() <= limit)
 }
 
-// Adds each neighbor's score on this surface, times its weight, to `start`.
-pub spec fn Scores.weighted_sum(self, start: F64, weights: [(Size, F64)], surface: Int) -> F64 {
-  (neighbor, weight) = weights.last() else return start
-  @weighted_sum(start, weights[..weights.size - 1], surface) + weight * @score(neighbor, surface)
+spec fn Scores.weighted(self, fit: Fit, surface: Int) -> [F64] {
+  fit.weights.map(((neighbor, weight)) => weight * @score(neighbor, surface))
+}
+
+// Floats round, so the order of a sum matters.
+spec fn added_in_order(start: F64, terms: [F64]) -> F64 {
+  last = terms.last() else return start
+  added_in_order(start, terms[..terms.size - 1]) + last
+}
+
+// True if the site's scores are what this draw gives from the scores that its neighbors have now.
+spec fn Scores.agrees_with(self, draw: Draw) -> Bool {
+  fit = draw.fit
+  @knows(fit.site)
+    and every (neighbor, _) in fit.weights { @knows(neighbor) }
+    and draw.normals.size == @count
+    and every surface, normal in draw.normals {
+      identical(
+        @score(fit.site, surface),
+        added_in_order(fit.spread * normal, @weighted(fit, surface)),
+      )
+    }
 }
 
 // Draws the score of the fit's site on each of the surfaces.
@@ -68,13 +87,6 @@ pub fn Scores.draw(edit self, fit: Fit, normals: [F64]) {
   spec earlier = old self
   claim @count == earlier.count and @is_known == earlier.is_known.with_item_at(fit.site, true)
   claim identical(@draws, earlier.draws + [Draw { fit, normals }])
-  claim every surface, normal in normals {
-    identical(
-      @score(fit.site, surface),
-      earlier.weighted_sum(fit.spread * normal, fit.weights, surface),
-    )
-  }
-
   claim every site in 0..@is_known.size {
     every surface in 0..@count {
       site == fit.site or identical(@score(site, surface), earlier.score(site, surface))
@@ -86,7 +98,7 @@ pub fn Scores.draw(edit self, fit: Fit, normals: [F64]) {
     invariant every surface, normal in normals {
       identical(
         @run[surface],
-        earlier.weighted_sum(fit.spread * normal, fit.weights[..done], surface),
+        added_in_order(fit.spread * normal, earlier.weighted(fit, surface)[..done]),
       )
     }
 
@@ -96,6 +108,12 @@ pub fn Scores.draw(edit self, fit: Fit, normals: [F64]) {
   @values.chunk(fit.site, @count).copy_from(@run)
   @is_known = proof_only(@is_known.with_item_at(fit.site, true))
   @draws = proof_only(@draws + [Draw { fit, normals }])
+
+  prove every draw in @draws {
+    every surface in 0..@count {
+      identical(@weighted(draw.fit, surface), earlier.weighted(draw.fit, surface))
+    }
+  }
 }
 
 fn add_weighted(scores: [F64], weight: F64, edit totals: [F64]) {
