@@ -13,6 +13,12 @@ spec fn passes_through(surface: [F64], targets: [Point], measurements: [Measurem
   }
 }
 
+spec fn has_one_value_per_location(surface: [F64], targets: [Point]) -> Bool {
+  surface.size == targets.size and every i, a in targets {
+    every j, b in targets { a != b or identical(surface[i], surface[j]) }
+  }
+}
+
 pub fn drawn_surfaces_pass_through_the_measurements(
   measurements: [Measurement],
   targets: [Point],
@@ -30,6 +36,10 @@ pub fn drawn_surfaces_pass_through_the_measurements(
 
   claim if succeeds {
     every surface in result.surfaces { passes_through(surface, targets, measurements) }
+  }
+
+  claim if succeeds {
+    every surface in result.surfaces { has_one_value_per_location(surface, targets) }
   }
 
   Field.new(measurements, targets, distribution, variogram, search)
@@ -50,6 +60,10 @@ pub fn so_do_surfaces_from_supplied_numbers(
 
   claim if succeeds {
     every surface in result.surfaces { passes_through(surface, targets, measurements) }
+  }
+
+  claim if succeeds {
+    every surface in result.surfaces { has_one_value_per_location(surface, targets) }
   }
 
   Field.new(measurements, targets, distribution, variogram, search).draw_from(supplied)

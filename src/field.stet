@@ -26,6 +26,9 @@ pub type Field {
 }
   claim @finder.indexes(@sites.points)
   claim @measured_scores.size == @sites.measured_values.size
+  claim every site, value in @sites.measured_values {
+    identical(@measured_scores[site], @scale.score_of(value))
+  }
 
 pub fn Field.new(
   measurements: [Measurement],
@@ -35,6 +38,15 @@ pub fn Field.new(
   search: Search,
 ) -> Field fails Refusal {
   claim if succeeds { identical(result.finder.search, search) }
+  claim if succeeds {
+    every index, target in targets { result.sites.points[result.sites.of_target[index]] == target }
+  }
+
+  claim if succeeds {
+    every site in 0..result.sites.measured_values.size {
+      result.sites.comes_from(site, measurements)
+    }
+  }
 
   sites = Sites.new(measurements, targets)
   variogram.validate()
@@ -134,6 +146,10 @@ fn Field.surfaces_along(self, order: [Int], normals: [F64], count: Size) -> List
 fn Field.surface_of(self, scores: Scores, index: Size) -> List<F64> {
   proved require index < scores.count and every site in 0..@sites.points.size { scores.knows(site) }
   claim @sites.are_honored_by(result)
+  claim every target, site in @sites.of_target {
+    site < @sites.measured_values.size
+      or identical(result[target], @scale.value_of(scores.score(site, index)))
+  }
 
   @sites.of_target.map(site => {
     @sites.measured_values.get(site) else @scale.value_of(scores.get(site, index))

@@ -33,10 +33,22 @@ pub spec fn Sites.is_measured_as(self, index: Int, value: F64) -> Bool {
     and @measured_values[@of_target[index]] == value
 }
 
-// True if the surface has one value for each target, and the measured value wherever there is one.
+// True if the surface has a value for each target, the measured value wherever there is one, and
+// just one value at each site.
 pub spec fn Sites.are_honored_by(self, surface: [F64]) -> Bool {
-  surface.size == @of_target.size and every target, site in @of_target {
-    if site < @measured_values.size { identical(surface[target], @measured_values[site]) }
+  surface.size == @of_target.size
+    and every target, site in @of_target {
+      if site < @measured_values.size { identical(surface[target], @measured_values[site]) }
+    }
+    and every i, a in @of_target {
+      every j, b in @of_target { a != b or identical(surface[i], surface[j]) }
+    }
+}
+
+// True if the site has the location and the value of one of these measurements.
+pub spec fn Sites.comes_from(self, site: Int, measurements: [Measurement]) -> Bool {
+  0 <= site < @measured_values.size and any each in measurements {
+    identical(each.at, @points[site]) and identical(each.value, @measured_values[site])
   }
 }
 
@@ -64,6 +76,10 @@ pub fn Sites.new(measurements: [Measurement], targets: [Point]) -> Sites fails R
     }
   }
 
+  claim if succeeds {
+    every site in 0..result.measured_values.size { result.comes_from(site, measurements) }
+  }
+
   if measurements.find_where(each => not each.is_usable()) is some(index) {
     fail :bad_measurement(index)
   }
@@ -84,6 +100,14 @@ fn number_measurements(measurements: [Measurement], edit numbering: Numbering) -
   claim if succeeds { result.size == numbering.points.size }
   claim if succeeds {
     every each in measurements { numbering.records(each, result) }
+  }
+
+  claim if succeeds {
+    every site, value in result {
+      any each in measurements {
+        identical(each.at, numbering.points[site]) and identical(each.value, value)
+      }
+    }
   }
 
   var values = List<F64>(), sources = List<Size>()
@@ -130,6 +154,7 @@ type Numbering { points: List<Point> = [], sites: Map<PointKey, Size> = Map() }
 
 spec fn Numbering.extends(self, earlier: Numbering) -> Bool {
   earlier.points.size <= @points.size
+    and identical(@points[..earlier.points.size], earlier.points)
     and every key, site in earlier.sites { @sites.get(key) == site }
 }
 
