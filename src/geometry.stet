@@ -19,11 +19,11 @@ internal fn Point.plus(self, other: Point) -> Point {
 
 fn Point.abs(self) -> Point { Point { x: @x.abs(), y: @y.abs(), z: @z.abs() } }
 
-fn Point.times(self, factor: F64) -> Point {
+internal fn Point.times(self, factor: F64) -> Point {
   Point { x: @x * factor, y: @y * factor, z: @z * factor }
 }
 
-fn Point.dot(self, other: Point) -> F64 { @x * other.x + @y * other.y + @z * other.z }
+internal fn Point.dot(self, other: Point) -> F64 { @x * other.x + @y * other.y + @z * other.z }
 
 internal fn Point.squared_length(self) -> F64 { @dot(self) }
 
@@ -55,22 +55,33 @@ internal fn Ellipsoid.is_usable(self) -> Bool {
 }
 
 // Turns and stretches space so that an ellipsoid becomes a sphere.
-pub type Frame { major: Point, minor: Point, vertical: Point }
+pub type Frame {
+  internal readonly major: Point,
+  internal readonly minor: Point,
+  internal readonly vertical: Point,
+}
 
 // The sphere has the major radius and not 1, so that a plain one leaves coordinates as they were.
 pub fn Frame.new(ellipsoid: Ellipsoid) -> Frame { Frame.with_radius(ellipsoid, ellipsoid.major) }
 
 pub fn Frame.with_radius(ellipsoid: Ellipsoid, radius: F64) -> Frame {
-  (sin_azimuth, cos_azimuth) = sin_and_cos(ellipsoid.azimuth)
-  ahead = Point { x: sin_azimuth, y: cos_azimuth }
-  right = Point { x: cos_azimuth, y: -sin_azimuth }
-  (major, up) = tilt(ahead, Point { x: 0.0, z: 1.0 }, ellipsoid.dip)
-  (minor, vertical) = tilt(right, up, ellipsoid.roll)
+  Frame.turned(Turn.by(ellipsoid.azimuth), Turn.by(ellipsoid.dip), Turn.by(ellipsoid.roll))
+    .stretched(ellipsoid, radius)
+}
 
+internal fn Frame.turned(azimuth: Turn, dip: Turn, roll: Turn) -> Frame {
+  ahead = Point { x: azimuth.sin, y: azimuth.cos }
+  right = Point { x: azimuth.cos, y: -azimuth.sin }
+  (major, up) = tilt(ahead, Point { x: 0.0, z: 1.0 }, dip)
+  (minor, vertical) = tilt(right, up, roll)
+  Frame { major, minor, vertical }
+}
+
+internal fn Frame.stretched(self, ellipsoid: Ellipsoid, radius: F64) -> Frame {
   Frame {
-    major: major.times(radius / ellipsoid.major),
-    minor: minor.times(radius / ellipsoid.minor),
-    vertical: vertical.times(radius / ellipsoid.vertical),
+    major: @major.times(radius / ellipsoid.major),
+    minor: @minor.times(radius / ellipsoid.minor),
+    vertical: @vertical.times(radius / ellipsoid.vertical),
   }
 }
 
@@ -86,14 +97,18 @@ pub fn Frame.rounding_margin(self, point: Point) -> Point {
 }
 
 // Turns two perpendicular axes together, so that the first moves away from `up`.
-fn tilt(axis: Point, up: Point, degrees: F64) -> (Point, Point) {
-  (sin, cos) = sin_and_cos(degrees)
+fn tilt(axis: Point, up: Point, turn: Turn) -> (Point, Point) {
+  Turn { sin, cos } = turn
   (axis.times(cos).minus(up.times(sin)), up.times(cos).minus(axis.times(-sin)))
 }
 
+// The prover can't follow a sine, so this range is checked when a search or a model is set up.
+internal data Turn { sin: F64, cos: F64 } where -1.0 <= sin <= 1.0 and -1.0 <= cos <= 1.0
+
 // Right angles are exact, so that rounding doesn't move a grid's nodes across a search's edge.
-fn sin_and_cos(degrees: F64) -> (F64, F64) {
-  turn = degrees.floor_mod(360.0)
-  (sin, cos) = (turn.to_radians().sin(), turn.to_radians().cos())
-  if turn.floor_mod(90.0) == 0.0 { (sin.round(), cos.round()) } else { (sin, cos) }
+internal fn Turn.by(degrees: F64) -> Turn {
+  angle = degrees.floor_mod(360.0)
+  (sin, cos) = (angle.to_radians().sin(), angle.to_radians().cos())
+  is_right_angle = angle.floor_mod(90.0) == 0.0
+  if is_right_angle { Turn { sin: sin.round(), cos: cos.round() } } else { Turn { sin, cos } }
 }

@@ -1,7 +1,13 @@
 // How near a value is to a target, relative to a search's ellipsoid. It's worked out from their
 // offset alone, so that rounding can't depend on where the survey lies.
 
-import ./geometry { Ellipsoid, Frame, Point }
+part proofs/metric
+
+import ./geometry { Ellipsoid, Frame, Point, Turn }
+import ./reach {
+  along_axes, are_moderate, is_at_most, is_in_unit_sphere, is_moderate_radius, is_within,
+  is_within_radii, leeway, share_of_radius, span_of,
+}
 
 // A float holds every whole number up to this one.
 const max_exact = 1 << 53
@@ -16,13 +22,40 @@ pub SquaredDistance is Ordered
 pub type Metric { pub readonly frame: Frame, pub readonly edge: SquaredDistance }
 
 pub fn Metric.new(ellipsoid: Ellipsoid) -> Metric {
+  claim result.keeps_within(ellipsoid)
+
   // Turning a sphere would only add rounding.
   is_sphere = ellipsoid.major == ellipsoid.minor == ellipsoid.vertical
   shape = if is_sphere { Ellipsoid.sphere(ellipsoid.major) } else { ellipsoid }
 
   // Each axis is then stretched by a whole number, so with right angles a whole offset stays whole.
   radius = common_multiple([shape.major, shape.minor, shape.vertical]) else shape.major
-  Metric { frame: Frame.with_radius(shape, radius), edge: squared_length(Point { x: radius }) }
+
+  // The square is rounded as a float, which gives the same number, and which a proof can follow.
+  remainder = squared_length(Point { x: radius }).remainder
+  edge = SquaredDistance { rounded: radius * radius, remainder }
+  frame = Frame.with_radius(shape, radius)
+  prove every offset: Point {
+    if are_moderate(ellipsoid, offset) and is_kept(frame.place(offset), radius) {
+      is_within(ellipsoid, offset)
+    }
+  } by {
+    edge_is_the_ellipsoids(ellipsoid, shape, radius, offset)
+  }
+
+  Metric { frame, edge }
+}
+
+// True if nothing that's outside the ellipsoid can be in reach.
+pub spec fn Metric.keeps_within(self, ellipsoid: Ellipsoid) -> Bool {
+  every offset: Point {
+    if are_moderate(ellipsoid, offset) and @may_reach(offset) { is_within(ellipsoid, offset) }
+  }
+}
+
+// True unless even the quick estimate puts the offset past the edge.
+pub spec fn Metric.may_reach(self, offset: Point) -> Bool {
+  not (@lower_bound(offset) > @edge.rounded)
 }
 
 // A quick estimate that's never above the `rounded` part of `squared_distance`.
@@ -49,6 +82,10 @@ fn exact_squared_length(place: Point) -> SquaredDistance? {
 
 // Returns the least common multiple, if the radii are whole and a float is sure to hold it.
 fn common_multiple(radii: [F64]) -> F64? {
+  claim if result is some(multiple) and radii.all(radius => radius > 0.0) {
+    1.0 <= multiple <= 1e16
+  }
+
   var multiple = 1
   for radius in radii {
     whole = try as_whole(radius)

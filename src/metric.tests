@@ -47,3 +47,12 @@ test "the quick estimate is never above the distance" (seed: u32) {
     expect metric.lower_bound(offset) <= metric.squared_distance(offset).rounded
   }
 }
+
+test "the edge is exactly as far as the end of a radius, however long that is" (seed: u32) {
+  var rng = random.new(seed)
+  for bits in 1..=54 {
+    radius = F64(rng.between(1, 1 << bits))
+    metric = Metric.new(Ellipsoid.sphere(radius))
+    expect metric.edge == metric.squared_distance(Point { x: radius })
+  }
+}

@@ -3,22 +3,26 @@
 import ./geometry { Ellipsoid, Point }
 import ./kd_tree { Bounds, KdTree, root }
 import ./metric { Metric, SquaredDistance }
+import ./reach { are_moderate, is_within }
 import ./refusal { Refusal }
 
 // A value is drawn from the nearest `max_neighbors` known values that are in the ellipsoid around
 // it, or on its edge. Nearness is relative to the ellipsoid's radius in that direction.
 pub data Search { within: Ellipsoid, max_neighbors: Int = 24 }
 
-// True if a value at this offset from a target is in the search's ellipsoid around it.
+// True if a value at this offset from a target is in the search's ellipsoid around it, both as the
+// search measures it and by the caller's own radii and angles.
 pub spec fn Search.reaches(self, offset: Point) -> Bool {
   metric = Metric.new(@within)
   metric.squared_distance(offset) <= metric.edge
+    and (not are_moderate(@within, offset) or is_within(@within, offset))
 }
 
 // What a search needs that's the same for every surface.
 pub type Finder { pub readonly search: Search, metric: Metric, tree: KdTree }
   where search.max_neighbors >= 1
   claim identical(@metric, Metric.new(@search.within))
+  claim @metric.keeps_within(@search.within)
 
 // True if site i is at `points[i]`.
 pub spec fn Finder.indexes(self, points: [Point]) -> Bool {
@@ -82,6 +86,7 @@ spec fn Finder.admits(self, query: Query, schedule: Schedule, neighbor: Neighbor
       @metric.squared_distance(@tree.points[neighbor.site].minus(query.center)),
     )
     and neighbor.squared_distance <= @metric.edge
+    and @metric.may_reach(@tree.points[neighbor.site].minus(query.center))
 }
 
 // Replaces `found` with the site's neighbors among those that have an earlier turn, nearest first.
@@ -89,6 +94,9 @@ pub fn Finder.find(self, site: Size, schedule: Schedule, edit found: List<Neighb
   require site < @tree.points.size, site < schedule.turns.size
   claim found.size <= @search.max_neighbors
   claim every neighbor in found { @admits(@query(site, schedule), schedule, neighbor) }
+  claim every neighbor in found {
+    @search.reaches(@tree.points[neighbor.site].minus(@tree.points[site]))
+  }
 
   found.clear()
   @search_node(root, @query(site, schedule), schedule, edit found)
