@@ -136,20 +136,30 @@ fn Field.surfaces_along(self, order: [Int], normals: [F64], count: Size) -> List
     result.size == count and every surface in result { @sites.are_honored_by(surface) }
   }
 
+  claim if succeeds {
+    walked = @walk(path_through(@sites, order), normals, count)
+    every index, surface in result { @shows(surface, walked, index) }
+  }
+
   scores = @walk(path_through(@sites, order), normals, count)
   if has_run_away(scores, @measured_scores, normals) { fail :unstable }
 
   List.filled_by(count, index => @surface_of(scores, index))
 }
 
+// True if each unmeasured target has the value of its site's score on the surface with this index.
+spec fn Field.shows(self, surface: [F64], scores: Scores, index: Int) -> Bool {
+  surface.size == @sites.of_target.size and every target, site in @sites.of_target {
+    site < @sites.measured_values.size
+      or identical(surface[target], @scale.value_of(scores.score(site, index)))
+  }
+}
+
 // A measured value is copied, since converting it to a score and back would round it.
 fn Field.surface_of(self, scores: Scores, index: Size) -> List<F64> {
   proved require index < scores.count and every site in 0..@sites.points.size { scores.knows(site) }
   claim @sites.are_honored_by(result)
-  claim every target, site in @sites.of_target {
-    site < @sites.measured_values.size
-      or identical(result[target], @scale.value_of(scores.score(site, index)))
-  }
+  claim @shows(result, scores, index)
 
   @sites.of_target.map(site => {
     @sites.measured_values.get(site) else @scale.value_of(scores.get(site, index))
