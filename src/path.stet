@@ -85,11 +85,7 @@ pub fn turns_along(sites: Sites, path: [Int]) -> List<Int> {
   claim if repeats_no_site(sites, path) { are_turns_along(sites, path, result) }
 
   var turns = List.filled(sites.points.size, -1)
-  for step, target in path {
-    invariant if repeats_no_site(sites, path) { are_turns_along(sites, path[..step], turns) }
-
-    turns[sites.of_target[target]] = step
-  }
+  for step, target in path { turns[sites.of_target[target]] = step }
 
   turns
 }

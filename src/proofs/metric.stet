@@ -74,8 +74,14 @@ proof fn holds_when_turned(
   stretching_cancels(axes.vertical, offset, vertical, radius, ellipsoid.vertical)
   scales_to_unit_sphere(place, radius)
   unit = divided(place, radius)
+
+  // The frame's x is along the minor axis,
   share_is_no_larger(unit.x, minor, span, ellipsoid.minor)
+
+  // its y along the major one,
   share_is_no_larger(unit.y, major, span, ellipsoid.major)
+
+  // and its z along the vertical one.
   share_is_no_larger(unit.z, vertical, span, ellipsoid.vertical)
   shares = Point {
     x: share_of_radius(minor, span, ellipsoid.minor),
@@ -125,7 +131,6 @@ proof fn errors_add_up(a: F64, b: F64, c: F64, span: F64) {
   claim is_close(a, c, span) by {
     cases a - b >= 0.0
     cases b - c >= 0.0
-    cases a - c >= 0.0
   }
 }
 
@@ -153,22 +158,12 @@ proof fn share_is_no_larger(share: F64, part: F64, span: F64, radius: F64) {
   length = (share * radius).abs()
   leeway_covers_the_gap(share * radius, part, span)
   prove length / radius <= share.abs() * (1.0 + 7e-16) + 1e-29
-  dividing_keeps_order(max(part.abs() - leeway * span, 0.0), length, share, radius)
-}
-
-proof fn dividing_keeps_order(excess: F64, length: F64, share: F64, radius: F64) {
-  require share.abs() <= 2.0, 0.0 <= length <= 1e16, is_moderate_radius(radius)
-  require 0.0 <= excess <= length * (1.0 + 7e-16) + 1e-29
-  require length / radius <= share.abs() * (1.0 + 7e-16) + 1e-29
-  claim is_no_larger(excess / radius, share)
-
-  prove 0.0 <= excess / radius <= length / radius * (1.0 + 1.4e-15) + 5e-20
 }
 
 proof fn leeway_covers_the_gap(length: F64, part: F64, span: F64) {
   require length.abs() <= 1e16, part.abs() <= 1e20, 0.0 <= span <= 1e20
   require is_close(length, part, span)
-  claim part.abs() - leeway * span <= length.abs() * (1.0 + 7e-16) + 1e-29 by { cases part >= 0.0 }
+  claim part.abs() - leeway * span <= length.abs() * (1.0 + 7e-16) + 1e-29
 }
 
 proof fn no_larger_stays_inside(a: Point, b: Point) {
