@@ -12,6 +12,7 @@
 6. Between the measurements, the surfaces vary as my model says, in each direction.
 7. The same inputs and the same random numbers give me the same surfaces.
 8. Moving all my measurements and targets by the same amount, without rounding any coordinate, leaves my surfaces the same.
+9. One surface tells me nothing about another, except for the order of visits if I asked them to share a path.
 
 ## Other rules
 - "One location" means equal coordinates, with no tolerance. A measurement isn't moved to the nearest target.
