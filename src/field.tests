@@ -18,3 +18,28 @@ test "each surface on a shared path is what its own numbers would give alone" (s
     expect surface == field.surface_from(RandomNumbers { order, normals: own })
   }
 }
+
+test "a shared path is refused just if one of its surfaces would be alone" (seed: u32) {
+  var rng = random.new(seed)
+
+  // These are so close that their slope often carries a surface out of range.
+  readings = [0.0, 0.1].map(x => Measurement { at: Point { x }, value: rng.normal() })
+  targets = List.filled_by(9, x => Point { x: F64(x) })
+  range = Ellipsoid.sphere(20.0)
+  variogram = Variogram { structures: [Structure { shape: :gaussian, sill: 1.0, range }] }
+  field = Field.new(readings, targets, :normal(0.0), variogram, Search { within: range })
+
+  count = rng.between(2, 5)
+  order = random_order(targets.size, edit rng)
+  deviations = List.filled_by(count, _ => [1.0, 100.0][rng.below(2)])
+  normals = List.filled_by(targets.size * count, i => deviations[i % count] * rng.normal())
+  for index in 0..count {
+    own = List.filled_by(targets.size, target => normals[target * count + index])
+    _ = field.surface_from(RandomNumbers { order, normals: own }) catch :unstable {
+      expect field.surfaces_along(order, normals, count) fails :unstable
+      return
+    }
+  }
+
+  expect field.surfaces_along(order, normals, count).size == count
+}

@@ -58,3 +58,43 @@ test "an outlier that's out of every target's reach doesn't hide a runaway" {
   field = steep_field([reading(1e6, each(0.0, 9999.0))])
   expect surface_from(field, left_to_right, [0.0; 9]) fails :unstable
 }
+
+// A surface is linear in its measurements and normal numbers. So shrinking them all by a power of
+// two shows exactly what a refused surface would have been.
+const shrink = 1.0 / 1048576.0
+
+test "a surface is refused just if it outgrows the numbers that its draws used" (seed: u32) {
+  var rng = random.new(seed)
+  used = [reading(0.0, rng.normal()), reading(0.01 + 0.3 * rng.float(), rng.normal())]
+  targets = List.filled_by(12, _ => Point { x: F64(rng.below(9)) })
+  var order = List.filled_by(targets.size, target => target)
+  rng.shuffle(edit order)
+
+  // Only the first visit to an unmeasured location uses its normal number.
+  var normals = targets.map(_ => 1000.0 * rng.normal()), known: List<Point> = [used[0].at]
+  var largest = max(used[0].value.abs(), used[1].value.abs())
+  deviation = each(1.0, 10.0)
+  for target in order {
+    if known.has(targets[target]) { continue }
+    known.push(targets[target])
+    normals[target] = deviation * rng.normal()
+    largest = max(largest, normals[target].abs())
+  }
+
+  // This one is either out of every target's reach, or never among the nearest.
+  (x, max_neighbors) = each((-30.0, 24), (-10.0, 2))
+  readings: List<Measurement> = [reading(x, 1000.0 * rng.normal()), used[0], used[1]]
+  (variogram, search) = (simple(:gaussian, 1.0, 20.0), Search { ..within(20.0), max_neighbors })
+
+  shrunk = used.map(original => Measurement { ..original, value: original.value * shrink })
+  small_field = Field.new(shrunk, targets, :normal(0.0), variogram, search)
+  expected = surface_from(small_field, order, normals.map(normal => normal * shrink))
+    .map(value => value / shrink)
+
+  field = Field.new(readings, targets, :normal(0.0), variogram, search)
+  if expected.any(value => value.abs() > 10.0 + 3.0 * largest) {
+    expect surface_from(field, order, normals) fails :unstable
+  } else {
+    expect surface_from(field, order, normals) == expected
+  }
+}
