@@ -24,7 +24,7 @@
 - A target with no neighbors is drawn from the whole distribution. With `:normal`, there needn't be any measurements.
 - `:like_measurements` gives each measured location the same weight, so clustered samples count for more in the histogram.
 - A gaussian structure treats 1e-4 of its sill as nugget, and the other shapes 1e-9.
-- A surface is `:unstable` if a score is larger than 10 plus three times the largest measured score or normal number, ignoring signs. A score counts standard deviations from the mean.
+- A surface is `:unstable` if a drawn score is larger than 10 plus three times the largest measured score or normal number that the surface's own draws used, ignoring signs. A score counts standard deviations from the mean.
 - Numbers have to be from -1e50 to 1e50, and radii and grid steps at least 1e-50 long, so that squared distances fit in a float. A threshold can be anything but NaN.
 - A negative count, a `surfaces_per_path` of 0, or a `Grid.index` outside the grid is the caller's bug, and panics.
 - Asking for more surfaces from the same seed leaves the earlier ones the same, apart from those on a path that had fewer than `surfaces_per_path`.

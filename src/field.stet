@@ -142,7 +142,7 @@ fn Field.surfaces_along(self, order: [Int], normals: [F64], count: Size) -> List
   }
 
   scores = @walk(path_through(@sites, order), normals, count)
-  if has_run_away(scores, @measured_scores, normals) { fail :unstable }
+  if scores.have_run_away() { fail :unstable }
 
   List.filled_by(count, index => @surface_of(scores, index))
 }
@@ -287,23 +287,4 @@ fn Field.fit_site(self, site: Size, schedule: Schedule, edit scratch: Scratch, e
 
     fit.weights.push((neighbor.site, scratch.kriging.weights[i]))
   }
-}
-
-// A sound surface's scores are about as large as the numbers that went into it. These leave room
-// for it to overshoot them, and for any run of luck.
-const max_overshoot = 3.0
-const max_luck = 10.0
-
-// A very smooth model can magnify errors at each step, most of all if the order isn't random.
-fn has_run_away(scores: Scores, measured_scores: [F64], normals: [F64]) -> Bool {
-  proved require every is_known in scores.is_known { is_known }
-
-  limit = max_overshoot * max(largest_size(measured_scores), largest_size(normals)) + max_luck
-  not scores.are_within(limit)
-}
-
-fn largest_size(numbers: [F64]) -> F64 {
-  var largest = 0.0
-  for number in numbers { largest = max(largest, number.abs()) }
-  largest
 }

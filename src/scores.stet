@@ -8,12 +8,16 @@ pub data Fit { site: Size = 0, weights: List<(Size, F64)> = [], spread: F64 = 1.
 pub spec data Draw { fit: Fit, normals: List<F64> }
 
 // `values` has a run of `count` scores for each site, and `run` is space for the one being drawn.
+// `largest_inputs` has, for each surface, the size of the largest measured score or normal number
+// that its draws have used.
 pub type Scores {
   pub readonly count: Size,
   pub readonly is_known: ProofOnly<List<Bool>>,
   pub readonly draws: ProofOnly<List<Draw>> = proof_only([]),
   values: List<F64>,
   run: List<F64>,
+  measured_count: Size,
+  largest_inputs: List<F64>,
 }
   claim @values.size == @is_known.size * @count and @run.size == @count
   claim every draw in @draws { @agrees_with(draw) }
@@ -33,7 +37,14 @@ pub fn Scores.new(site_count: Size, measured: [F64], count: Size) -> Scores {
   for site, score in measured { values.chunk(site, count).fill(score) }
 
   spec is_known = range_list(0, site_count).map(site => site < measured.size)
-  Scores { count, is_known: proof_only(is_known), values, run: List.filled(count, 0.0) }
+  Scores {
+    count,
+    is_known: proof_only(is_known),
+    values,
+    run: List.filled(count, 0.0),
+    measured_count: measured.size,
+    largest_inputs: List.filled(count, 0.0),
+  }
 }
 
 pub spec fn Scores.score(self, site: Int, surface: Int) -> F64 {
@@ -47,11 +58,24 @@ pub fn Scores.get(self, site: Size, surface: Size) -> F64 {
   @values[site * @count + surface]
 }
 
-// This is false if a score is NaN.
-pub fn Scores.are_within(self, limit: F64) -> Bool {
+// A sound surface's scores are about as large as the numbers that went into it. These leave room
+// for it to overshoot them, and for any run of luck.
+const max_overshoot = 3.0
+const max_luck = 10.0
+
+// A very smooth model can magnify errors at each step, most of all if the order isn't random.
+// This is also true if a drawn score is NaN.
+pub fn Scores.have_run_away(self) -> Bool {
   proved require every is_known in @is_known { is_known }
 
-  @values.all(score => score.abs() <= limit)
+  limits = @largest_inputs.map(largest => max_overshoot * largest + max_luck)
+  for run in @values[@measured_count * @count..].chunks(@count) {
+    for surface, score in run {
+      if not (score.abs() <= limits[surface]) { return true }
+    }
+  }
+
+  false
 }
 
 spec fn Scores.weighted(self, fit: Fit, surface: Int) -> [F64] {
@@ -93,6 +117,7 @@ pub fn Scores.draw(edit self, fit: Fit, normals: [F64]) {
     }
   }
 
+  keep_largest(normals, edit @largest_inputs)
   for surface, normal in normals { @run[surface] = fit.spread * normal }
   for done, (neighbor, weight) in fit.weights {
     invariant every surface, normal in normals {
@@ -102,7 +127,9 @@ pub fn Scores.draw(edit self, fit: Fit, normals: [F64]) {
       )
     }
 
-    add_weighted(@values.chunk(neighbor, @count), weight, edit @run)
+    scores = @values.chunk(neighbor, @count)
+    add_weighted(scores, weight, edit @run)
+    if neighbor < @measured_count { keep_largest(scores, edit @largest_inputs) }
   }
 
   @values.chunk(fit.site, @count).copy_from(@run)
@@ -121,4 +148,8 @@ fn add_weighted(scores: [F64], weight: F64, edit totals: [F64]) {
   claim every i, score in scores { identical(totals[i], (old totals)[i] + weight * score) }
 
   for i, score in scores { totals[i] += weight * score }
+}
+
+fn keep_largest(numbers: [F64], edit sizes: [F64]) {
+  for i, number in numbers { sizes[i] = max(sizes[i], number.abs()) }
 }

@@ -5,7 +5,14 @@ test "a draw weighs its neighbors' scores on each surface, and leaves the other 
   expect scores.values == [2.0, 2.0, -1.0, -2.0, 2.0, -1.0]
 }
 
-test "a score that's too far either way, or NaN, isn't within a limit" {
-  expect Scores.new(2, [3.0, -3.0], 1).are_within(3.0)
-  expect not Scores.new(2, [0.0, each(3.1, -3.1, F64.nan())], 1).are_within(3.0)
+// The score is drawn from a measured score of 1, so its limit is 13.
+fn is_runaway(score: F64) -> Bool {
+  var scores = Scores.new(2, [1.0], 1)
+  scores.draw(Fit { site: 1, weights: [(0, score)] }, [0.0])
+  scores.have_run_away()
+}
+
+test "a score that's too far either way, or NaN, has run away" {
+  expect not is_runaway(each(13.0, -13.0))
+  expect is_runaway(each(13.1, -13.1, F64.nan()))
 }
