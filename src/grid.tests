@@ -34,3 +34,8 @@ test "an impossible grid is refused" {
   expect Grid { ..square, y_step: 0.0 }.points() fails :bad_grid_placement
   expect Grid { ..square, origin: Point { x: F64.nan() } }.points() fails :bad_grid_placement
 }
+
+test "a grid that starts at 0 has decimal nodes, however short or long its step is" {
+  (x_step, last) = each((1e-19, 7e-19), (1e23, 7e23))
+  expect Grid { columns: 8, rows: 1, x_step }.points()[7].x == last
+}
