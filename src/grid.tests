@@ -1,3 +1,5 @@
+import random
+
 test "a node's index finds its point" {
   origin = Point { x: 10.0, y: 20.0, z: 30.0 }
   grid = Grid { columns: 4, rows: 3, layers: 2, origin, x_step: 2.0, y_step: -5.0, z_step: 0.5 }
@@ -38,4 +40,22 @@ test "an impossible grid is refused" {
 test "a grid that starts at 0 has decimal nodes, however short or long its step is" {
   (x_step, last) = each((1e-19, 7e-19), (1e23, 7e23))
   expect Grid { columns: 8, rows: 1, x_step }.points()[7].x == last
+}
+
+fn written(digits: Int, exponent: Int) -> F64 {
+  "{digits}e{exponent}".to_float() else panic("it's a number")
+}
+
+test "at every scale, a decimal grid's nodes are the numbers that a person would write" (
+  seed: u32,
+) {
+  var rng = random.new(seed)
+  exponent = rng.between(-50, 38)
+  start = each(0, rng.between(-999_999, 999_999) * Int(10).pow(rng.below(7)))
+  stride = each(1, -1) * rng.between(1, 999_999) * Int(10).pow(rng.below(7))
+  origin = Point { x: written(start, exponent) }
+  grid = Grid { columns: 50, rows: 1, origin, x_step: written(stride, exponent) }
+  for column, point in grid.points() {
+    expect point.x == written(start + column * stride, exponent)
+  }
 }
