@@ -58,12 +58,15 @@ fn coordinates(origin: F64, step: F64, count: Size) -> List<F64> {
 fn in_decimal(origin: F64, step: F64, steps: Int) -> F64? {
   (origin_digits, origin_exponent) = try origin.decimal_digits()
   (step_digits, step_exponent) = try step.decimal_digits()
-  exponent = min(origin_exponent, step_exponent)
+
+  // A zero has no last digit for the step's to line up with.
+  exponent = if origin_digits == 0 { step_exponent } else { min(origin_exponent, step_exponent) }
   start = try with_zeros(origin_digits, origin_exponent - exponent)
   stride = try with_zeros(step_digits, step_exponent - exponent)
   F64.from_decimal(try start.checked_add(try stride.checked_mul(steps)), exponent)
 }
 
 fn with_zeros(digits: Int, count: Int) -> Int? {
+  if digits == 0 { return 0 }
   digits.checked_mul(try Int(10).checked_pow(count))
 }
