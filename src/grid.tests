@@ -59,3 +59,8 @@ test "at every scale, a decimal grid's nodes are the numbers that a person would
     expect point.x == written(start + column * stride, exponent)
   }
 }
+
+test "a grid in thirds has nodes at whole numbers" {
+  points = Grid { columns: 31, rows: 1, x_step: 1.0 / 3.0 }.points()
+  expect points[3].x == 1.0 and points[30].x == 10.0
+}
