@@ -64,3 +64,21 @@ test "a grid in thirds has nodes at whole numbers" {
   points = Grid { columns: 31, rows: 1, x_step: 1.0 / 3.0 }.points()
   expect points[3].x == 1.0 and points[30].x == 10.0
 }
+
+// Dividing one whole number by another rounds only once, so it gives the nearest float.
+test "a grid in fractions has its nodes at the nearest floats" (seed: u32) {
+  var rng = random.new(seed)
+
+  // The origin may be whole, a decimal, or a fraction such as the middle of a cell.
+  parts = each(rng.between(1, 360), 3600)
+  origin_parts = each(1, 100, parts, 2 * parts)
+  start = rng.between(-9_999_999, 9_999_999) / Int(10).pow(rng.below(8))
+  stride = rng.between(1, 1000) * [1, -1][rng.below(2)]
+
+  origin = Point { x: F64(start) / F64(origin_parts) }
+  grid = Grid { columns: 50, rows: 1, origin, x_step: F64(stride) / F64(parts) }
+  for column, point in grid.points() {
+    expect point.x
+      == F64(start * parts + column * stride * origin_parts) / F64(origin_parts * parts)
+  }
+}
