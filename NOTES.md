@@ -19,7 +19,7 @@
 - A value that equals the threshold doesn't exceed it.
 - The distribution that's fitted to the neighbors is simple kriging's, around one mean for the whole field. There's no trend or local mean.
 - A measurement that repeats another's location and value counts once. Targets at one location get one value, and 0.0 and -0.0 are the same coordinate.
-- A grid's nodes are worked out in decimal, so three steps of 0.1 land on a measurement at 0.3. If that takes more than about 18 digits, they're worked out in floats.
+- A grid's nodes are worked out as on paper, so three steps of 0.1 land on a measurement at 0.3, and three of 1.0 / 3.0 on one at 1. An origin or a step of more than 11 digits is read as a fraction, if it's the float for one whose two parts multiply to at most 1e11. A node that takes more than about 18 digits, or 15 with a fraction, is worked out in floats.
 - Measurements and drawn values share `max_neighbors`. Among equally near ones, a measurement comes first, and then whichever was listed first.
 - A target with no neighbors is drawn from the whole distribution. With `:normal`, there needn't be any measurements.
 - `:like_measurements` gives each measured location the same weight, so clustered samples count for more in the histogram.

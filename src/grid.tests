@@ -82,3 +82,25 @@ test "a grid in fractions has its nodes at the nearest floats" (seed: u32) {
       == F64(start * parts + column * stride * origin_parts) / F64(origin_parts * parts)
   }
 }
+
+test "any grid starts at its origin, and is within rounding of plain floats" (seed: u32) {
+  var rng = random.new(seed)
+  (origin, step) = (any_number(edit rng), any_number(edit rng))
+  points = Grid { columns: 50, rows: 1, origin: Point { x: origin }, x_step: step }.points()
+  expect points[0].x == origin
+  for column, point in points {
+    offset = F64(column) * step
+    expect (point.x - (origin + offset)).abs() <= 5e-16 * (origin.abs() + offset.abs())
+  }
+}
+
+fn any_number(edit rng: random.Rng) -> F64 {
+  size = match rng.below(4) {
+    0 => F64(rng.between(1, 1 << rng.below(40))) / F64(rng.between(1, 1 << rng.below(40)))
+    1 => written(rng.between(1, 999), rng.between(-50, 47))
+    2 => 10.0.pow(20.0 * rng.float() - 10.0)
+    else => 10.0.pow(98.0 * rng.float() - 49.0)
+  }
+
+  [size, -size][rng.below(2)]
+}

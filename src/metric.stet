@@ -4,13 +4,11 @@
 part proofs/metric
 
 import ./geometry { Ellipsoid, Frame, Point, Turn }
+import ./numbers { max_exact }
 import ./reach {
   along_axes, are_moderate, is_at_most, is_in_unit_sphere, is_moderate_radius, is_within,
   is_within_radii, leeway, share_of_radius, span_of,
 }
-
-// A float holds every whole number up to this one.
-const max_exact = 1 << 53
 
 // If an offset is whole in the frame, these add up to its exact squared length, which can be too
 // long for one float. Otherwise the remainder is 0.
