@@ -103,6 +103,13 @@ pub fn Field.draw_from(self, supplied: [RandomNumbers]) -> Ensemble fails Refusa
     every surface in result.surfaces { @sites.are_honored_by(surface) }
   }
 
+  claim if succeeds {
+    every index, numbers in supplied {
+      walked = @walk(path_through(@sites, numbers.order), numbers.normals, 1)
+      @shows(result.surfaces[index], walked, 0)
+    }
+  }
+
   target_count = @sites.of_target.size
   if supplied.find_where(numbers => not numbers.suits(target_count)) is some(index) {
     fail :bad_random_numbers(index)
@@ -124,6 +131,9 @@ fn Field.draw_batch(self, count: Size, edit rng: random.Rng) -> List<List<F64>> 
 fn Field.surface_from(self, numbers: RandomNumbers) -> List<F64> fails Refusal {
   proved require lists_every_target(numbers.order, @sites.of_target.size)
   claim if succeeds { @sites.are_honored_by(result) }
+  claim if succeeds {
+    @shows(result, @walk(path_through(@sites, numbers.order), numbers.normals, 1), 0)
+  }
 
   @surfaces_along(numbers.order, numbers.normals, 1)[0]
 }
