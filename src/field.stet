@@ -8,8 +8,8 @@ import ./geometry { Point }
 import ./kriging { Kriging }
 import ./neighbors { Finder, Neighbor, Schedule, Search }
 import ./path {
-  RandomNumbers, earlier_turns_are_known, is_known_after, lists_every_target, path_through,
-  random_order, turns_along, visits_each_site_once,
+  RandomNumbers, earlier_turns_are_known, is_known_after, lists_every_target, numbers_for_batch,
+  path_through, turns_along, visits_each_site_once,
 }
 import ./refusal { Refusal }
 import ./scores { Draw, Fit, Scores }
@@ -69,10 +69,20 @@ pub fn Field.draw(self, count: Size, edit rng: random.Rng, surfaces_per_path: Si
     every surface in result.surfaces { @sites.are_honored_by(surface) }
   }
 
+  claim if succeeds {
+    every batch in 0..count.ceil_div(surfaces_per_path) {
+      first = batch * surfaces_per_path
+      size = min(surfaces_per_path, count - first)
+      numbers = numbers_for_batch(next_seed(old rng), batch, @sites.of_target.size, size)
+      walked = @walk(path_through(@sites, numbers.0), numbers.1, size)
+      every index in 0..size { @shows(result.surfaces[first + index], walked, index) }
+    }
+  }
+
   seed = rng.next()
+  prove seed == next_seed(old rng)
   batches = parallel.filled_by(count.ceil_div(surfaces_per_path), index => {
-    var stream = random.stream(seed, index)
-    @draw_batch(min(surfaces_per_path, count - index * surfaces_per_path), edit stream)
+    @draw_batch(seed, index, min(surfaces_per_path, count - index * surfaces_per_path))
   })
 
   prove every index, batch in batches {
@@ -83,14 +93,54 @@ pub fn Field.draw(self, count: Size, edit rng: random.Rng, surfaces_per_path: Si
     every surface in batch { @sites.are_honored_by(surface) }
   }
 
+  prove every index, batch in batches {
+    size = min(surfaces_per_path, count - index * surfaces_per_path)
+    numbers = numbers_for_batch(seed, index, @sites.of_target.size, size)
+    walked = @walk(path_through(@sites, numbers.0), numbers.1, size)
+    every i, surface in batch { @shows(surface, walked, i) }
+  }
+
+  Ensemble.new(joined(batches, surfaces_per_path, count), @sites.of_target.size)
+}
+
+// A claim can't edit a generator, so it asks a copy.
+fn next_seed(rng: random.Rng) -> u64 {
+  var same = copy rng
+  same.next()
+}
+
+// Unlike `flatten`, this moves the surfaces. Each batch but the last has `per_batch` of them.
+fn joined(take batches: List<List<List<F64>>>, per_batch: Size, count: Size) -> List<List<F64>> {
+  proved require per_batch >= 1 and batches.size == count.ceil_div(per_batch)
+  proved require every index, batch in batches {
+    batch.size == min(per_batch, count - index * per_batch)
+  }
+
+  claim result.size == count
+  claim every surface in result {
+    any batch in old batches {
+      any original in batch { identical(surface, original) }
+    }
+  }
+
+  claim every index, batch in old batches {
+    every i, surface in batch { identical(result[index * per_batch + i], surface) }
+  }
+
   var surfaces = List<List<F64>>()
-  for index, batch in take batches {
-    invariant surfaces.size == min(count, index * surfaces_per_path)
+  for done, batch in take batches {
+    invariant surfaces.size == min(count, done * per_batch)
+    invariant every index, earlier in (old batches)[..done] {
+      every i, surface in earlier {
+        index * per_batch + i < surfaces.size
+          and identical(surfaces[index * per_batch + i], surface)
+      }
+    }
 
     surfaces.append(batch)
   }
 
-  Ensemble.new(surfaces, @sites.of_target.size)
+  surfaces
 }
 
 // Draws one surface from each item of `supplied`, for a caller that has its own random numbers.
@@ -118,13 +168,18 @@ pub fn Field.draw_from(self, supplied: [RandomNumbers]) -> Ensemble fails Refusa
   Ensemble.new(parallel.map(supplied, numbers => @surface_from(numbers)), target_count)
 }
 
-fn Field.draw_batch(self, count: Size, edit rng: random.Rng) -> List<List<F64>> fails Refusal {
+fn Field.draw_batch(self, seed: u64, batch: Size, count: Size) -> List<List<F64>> fails Refusal {
   claim if succeeds {
     result.size == count and every surface in result { @sites.are_honored_by(surface) }
   }
 
-  order = random_order(@sites.of_target.size, edit rng)
-  normals = List.filled_by(order.size * count, _ => rng.normal())
+  claim if succeeds {
+    numbers = numbers_for_batch(seed, batch, @sites.of_target.size, count)
+    walked = @walk(path_through(@sites, numbers.0), numbers.1, count)
+    every index, surface in result { @shows(surface, walked, index) }
+  }
+
+  (order, normals) = numbers_for_batch(seed, batch, @sites.of_target.size, count)
   @surfaces_along(order, normals, count)
 }
 
@@ -159,6 +214,8 @@ fn Field.surfaces_along(self, order: [Int], normals: [F64], count: Size) -> List
 
 // True if each unmeasured target has the value of its site's score on the surface with this index.
 spec fn Field.shows(self, surface: [F64], scores: Scores, index: Int) -> Bool {
+  opaque
+
   surface.size == @sites.of_target.size and every target, site in @sites.of_target {
     site < @sites.measured_values.size
       or identical(surface[target], @scale.value_of(scores.score(site, index)))

@@ -1,4 +1,5 @@
 import ./geometry { Ellipsoid }
+import ./path { random_order }
 import ./variogram { Structure }
 
 test "each surface on a shared path is what its own numbers would give alone" (seed: u32) {

@@ -28,6 +28,21 @@ pub fn random_order(target_count: Size, edit rng: random.Rng) -> List<Int> {
   order
 }
 
+// Returns the order of a batch of `count` surfaces, and a run of their normal numbers for each
+// target.
+pub fn numbers_for_batch(
+  seed: u64,
+  batch: Size,
+  target_count: Size,
+  count: Size,
+) -> (List<Int>, List<F64>) {
+  claim lists_every_target(result.0, target_count)
+
+  var rng = random.stream(seed, batch)
+  order = random_order(target_count, edit rng)
+  (order, List.filled_by(target_count * count, _ => rng.normal()))
+}
+
 // True if the path visits each unmeasured site once, and no measured one.
 pub spec fn visits_each_site_once(sites: Sites, path: [Int]) -> Bool {
   repeats_no_site(sites, path)
