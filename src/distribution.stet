@@ -11,10 +11,22 @@ pub type Distribution =
   // The variogram then describes their normal scores, and is scaled to a variance of 1.
   | like_measurements(F64, F64)
 
+internal spec fn Distribution.suits(self, measured_values: [F64]) -> Bool {
+  match self {
+    :normal(mean) => numbers.is_usable(mean)
+    :like_measurements(low, high) => measured_values.size > 0
+      and numbers.is_usable(low)
+      and numbers.is_usable(high)
+      and every value in measured_values { low <= value <= high }
+  }
+}
+
 pub type Scale = bell(Bell) | histogram(Histogram)
 
 pub fn Scale.new(distribution: Distribution, variance: F64, measured_values: [F64]) -> Scale
     fails Refusal {
+  claim succeeds == distribution.suits(measured_values)
+
   match distribution {
     :normal(mean) => {
       if not numbers.is_usable(mean) { fail :bad_mean }

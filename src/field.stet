@@ -13,7 +13,7 @@ import ./path {
 }
 import ./refusal { Refusal }
 import ./scores { Draw, Fit, Scores }
-import ./sites { Measurement, Sites }
+import ./sites { Measurement, Sites, are_consistent }
 import ./variogram { Variogram }
 
 // Inputs that have been checked and indexed, from which any number of surfaces can be drawn.
@@ -37,7 +37,18 @@ pub fn Field.new(
   variogram: Variogram,
   search: Search,
 ) -> Field fails Refusal {
-  claim if succeeds { identical(result.finder.search, search) }
+  claim succeeds
+    == (measurements.all(each => each.is_usable())
+      and targets.all(each => each.is_usable())
+      and are_consistent(measurements)
+      and variogram.is_valid()
+      and distribution.suits(measurements.map(each => each.value))
+      and search.max_neighbors >= 1
+      and search.within.is_usable())
+  claim if succeeds {
+    identical(result.finder.search, search) and identical(result.variogram, variogram)
+  }
+
   claim if succeeds {
     every index, target in targets { result.sites.points[result.sites.of_target[index]] == target }
   }

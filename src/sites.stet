@@ -80,6 +80,12 @@ pub fn Sites.new(measurements: [Measurement], targets: [Point]) -> Sites fails R
     every site in 0..result.measured_values.size { result.comes_from(site, measurements) }
   }
 
+  claim if succeeds {
+    every each in measurements {
+      any value in result.measured_values { value == each.value }
+    }
+  }
+
   if measurements.find_where(each => not each.is_usable()) is some(index) {
     fail :bad_measurement(index)
   }

@@ -32,7 +32,17 @@ pub fn Variogram.variance(self) -> F64 {
   total
 }
 
+internal spec fn Variogram.is_valid(self) -> Bool {
+  is_variance(@nugget)
+    and every structure in @structures {
+      is_variance(structure.sill) and structure.range.is_usable()
+    }
+    and @variance() != 0.0
+}
+
 internal fn Variogram.validate(self) fails Refusal {
+  claim succeeds == @is_valid()
+
   if not is_variance(@nugget) { fail :bad_nugget }
   for index, structure in @structures {
     if not (is_variance(structure.sill) and structure.range.is_usable()) {
