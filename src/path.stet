@@ -64,16 +64,30 @@ pub spec fn is_known_after(sites: Sites, steps: [Int], site: Int) -> Bool {
   }
 }
 
+// True if no step jumps ahead of a target in the order whose site has no value yet.
+spec fn follows_order(sites: Sites, path: [Int], order: [Int]) -> Bool {
+  every step, target in path {
+    any place, listed in order {
+      listed == target and every earlier in order[..place] {
+        0 <= earlier < sites.of_target.size
+          and is_known_after(sites, path[..step], sites.of_target[earlier])
+      }
+    }
+  }
+}
+
 // Returns the targets in `order` that need a value drawn, which is the first at each unmeasured
 // site.
 pub fn path_through(sites: Sites, order: [Int]) -> List<Int> {
   claim if lists_every_target(order, sites.of_target.size) { visits_each_site_once(sites, result) }
+  claim follows_order(sites, result, order)
 
   var is_taken = List.filled_by(sites.points.size, site => site < sites.measured_values.size)
   var path = List<Int>()
   for done, target in order {
     invariant every site, taken in is_taken { taken == is_known_after(sites, path, site) }
     invariant repeats_no_site(sites, path)
+    invariant follows_order(sites, path, order)
     invariant every earlier in order[..done] {
       0 <= earlier < sites.of_target.size and is_taken[sites.of_target[earlier]]
     }
