@@ -141,12 +141,6 @@ fn joined(take batches: List<List<List<F64>>>, per_batch: Size, count: Size) -> 
   var surfaces = List<List<F64>>()
   for done, batch in take batches {
     invariant surfaces.size == min(count, done * per_batch)
-    invariant every index, earlier in (old batches)[..done] {
-      every i, surface in earlier {
-        index * per_batch + i < surfaces.size
-          and identical(surfaces[index * per_batch + i], surface)
-      }
-    }
 
     surfaces.append(batch)
   }

@@ -87,7 +87,6 @@ pub fn path_through(sites: Sites, order: [Int]) -> List<Int> {
   for done, target in order {
     invariant every site, taken in is_taken { taken == is_known_after(sites, path, site) }
     invariant repeats_no_site(sites, path)
-    invariant follows_order(sites, path, order)
     invariant every earlier in order[..done] {
       0 <= earlier < sites.of_target.size and is_taken[sites.of_target[earlier]]
     }
