@@ -2,6 +2,8 @@
 
 ## Open questions
 - **Where rounding settles the search's edge, may it let in a value that's outside by a rounding error?** Here it may, within README.md's limit, and that's the only exception to rule 3. Always leaning inward would drop values that were meant to be on the edge, such as (0.3, 0.4) in a radius of 0.5.
+- **Should `:like_measurements` break ties between equal readings?** Here they share the score of their middle rank, which bends rule 6. On a grid of 200 by 200 with a range of 20, and 1,000 readings of which 80% were equal, 7.6% of the values were over a threshold that 9.6% of the readings were over. Ranking ties by the readings around them gave 10.3%, and ranking them at random gave 8.1%. Either would change the surfaces of every survey that has a tie.
+- **Should `:unstable` be stricter?** Here it only stops a surface that's far out of range, by the rule below. A gaussian model with no nugget, visited row by row on a grid of 120 by 120, gave 20 times its variance and wasn't refused. A shuffled one whose search was a tenth of its range had a spike of 10 standard deviations. A lower limit would refuse those, but also a steep slope that two close measurements really imply.
 
 ## Rules that must always hold
 1. Wherever I measured, every surface has exactly the value that I measured.
