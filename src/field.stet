@@ -11,7 +11,7 @@ import ./path {
   RandomNumbers, earlier_turns_are_known, is_known_after, lists_every_target, numbers_for_batch,
   path_through, turns_along, visits_each_site_once,
 }
-import ./refusal { Refusal }
+import ./refusal { NonDetectRefusal, Refusal }
 import ./scores { Draw, Fit, Scores }
 import ./sites { Measurement, Sites, are_consistent }
 import ./variogram { Variogram }
@@ -59,7 +59,10 @@ pub fn Field.new(
     }
   }
 
-  sites = Sites.new(measurements, targets)
+  sites = Sites.new(measurements, targets) catch NonDetectRefusal(_) {
+    panic("there are no non-detects")
+  }
+
   variogram.validate()
   scale = Scale.new(distribution, variogram.variance(), sites.measured_values)
   finder = Finder.new(sites.points, search)

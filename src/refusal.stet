@@ -48,3 +48,19 @@ pub Refusal is Shown {
     }
   }
 }
+
+// These aren't cases of Refusal, so that a caller with no non-detects needn't match them.
+pub type NonDetectRefusal =
+  | bad_non_detect(Size)
+  | measurement_above_limit(Size, Size)  // The measurement's position, and then the non-detect's.
+
+pub NonDetectRefusal is Shown {
+  fn text(self) -> LogLine {
+    match self {
+      :bad_non_detect(index) =>
+        "non-detect {index} needs coordinates and a limit from -{max_magnitude} to {max_magnitude}"
+      :measurement_above_limit(measurement, non_detect) =>
+        "measurement {measurement} is above the limit of non-detect {non_detect}, at one location"
+    }
+  }
+}

@@ -3,3 +3,10 @@ test "a refusal says which input to mend" {
     == "measurements 2 and 7 give different values for one location"
   expect "{Refusal.bad_target(3)}" == "target 3 needs coordinates from -1e+50 to 1e+50"
 }
+
+test "a refusal names the non-detect at fault" {
+  expect "{NonDetectRefusal.measurement_above_limit(2, 7)}"
+    == "measurement 2 is above the limit of non-detect 7, at one location"
+  expect "{NonDetectRefusal.bad_non_detect(3)}"
+    == "non-detect 3 needs coordinates and a limit from -1e+50 to 1e+50"
+}

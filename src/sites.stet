@@ -1,27 +1,45 @@
-// Merges the measurements and the targets into sites, one for each distinct location.
+// Merges the readings and the targets into sites, one for each distinct location. A reading is a
+// measurement or a non-detect.
 
 import ./geometry { Point }
 import ./numbers
-import ./refusal { Refusal }
+import ./refusal { NonDetectRefusal, Refusal }
 
 pub data Measurement { at: Point, value: F64 }
 
 internal fn Measurement.is_usable(self) -> Bool { @at.is_usable() and numbers.is_usable(@value) }
 
-// A site is a position in `points`. The measured sites come first.
+// Says that the value at a location is at most `limit`.
+pub data NonDetect { at: Point, limit: F64 }
+
+internal fn NonDetect.is_usable(self) -> Bool { @at.is_usable() and numbers.is_usable(@limit) }
+
+// A site is a position in `points`. The measured sites come first, and then one for each limit.
 pub type Sites {
   pub readonly points: List<Point>,
   pub readonly measured_values: List<F64>,
+  pub readonly limits: List<F64>,
   pub readonly of_target: List<Size>,
 }
-  claim @measured_values.size <= @points.size
+  claim @measured_values.size + @limits.size <= @points.size
   claim every site in @of_target { site < @points.size }
-  claim every site in @measured_values.size..@points.size { @of_target.has(site) }
+  claim every site in @measured_values.size + @limits.size..@points.size { @of_target.has(site) }
+
+// Returns how many sites have a measurement or a limit.
+pub fn Sites.reading_count(self) -> Size { @measured_values.size + @limits.size }
 
 pub spec fn are_consistent(measurements: [Measurement]) -> Bool {
   every a in measurements {
     every b in measurements {
       if a.at == b.at { a.value == b.value }
+    }
+  }
+}
+
+pub spec fn are_within_limits(measurements: [Measurement], non_detects: [NonDetect]) -> Bool {
+  every measurement in measurements {
+    every non_detect in non_detects {
+      if measurement.at == non_detect.at { measurement.value <= non_detect.limit }
     }
   }
 }
@@ -52,11 +70,17 @@ pub spec fn Sites.comes_from(self, site: Int, measurements: [Measurement]) -> Bo
   }
 }
 
-pub fn Sites.new(measurements: [Measurement], targets: [Point]) -> Sites fails Refusal {
+pub fn Sites.new(
+  measurements: [Measurement],
+  targets: [Point],
+  non_detects: [NonDetect] = [],
+) -> Sites fails Refusal | NonDetectRefusal {
   claim succeeds
     == (measurements.all(each => each.is_usable())
       and targets.all(each => each.is_usable())
-      and are_consistent(measurements))
+      and non_detects.all(each => each.is_usable())
+      and are_consistent(measurements)
+      and are_within_limits(measurements, non_detects))
   claim if succeeds { result.of_target.size == targets.size }
   claim if succeeds {
     every index, target in targets { result.points[result.of_target[index]] == target }
@@ -87,15 +111,23 @@ pub fn Sites.new(measurements: [Measurement], targets: [Point]) -> Sites fails R
   }
 
   if measurements.find_where(each => not each.is_usable()) is some(index) {
-    fail :bad_measurement(index)
+    fail Refusal.bad_measurement(index)
   }
 
-  if targets.find_where(each => not each.is_usable()) is some(index) { fail :bad_target(index) }
+  if non_detects.find_where(each => not each.is_usable()) is some(index) {
+    fail NonDetectRefusal.bad_non_detect(index)
+  }
+
+  if targets.find_where(each => not each.is_usable()) is some(index) {
+    fail Refusal.bad_target(index)
+  }
 
   var numbering = Numbering {}
   measured_values = number_measurements(measurements, edit numbering)
+  check_limits(non_detects, measurements, measured_values, numbering)
+  limits = number_non_detects(non_detects, edit numbering)
   of_target = number_targets(targets, edit numbering)
-  Sites { points: numbering.points, measured_values, of_target }
+  Sites { points: numbering.points, measured_values, limits, of_target }
 }
 
 // Returns the value of each measured site. A measurement that repeats another adds nothing.
@@ -136,6 +168,50 @@ fn number_measurements(measurements: [Measurement], edit numbering: Numbering) -
   }
 
   values
+}
+
+// Fails if a measurement is above a limit at its location. Only measured sites are numbered so far.
+fn check_limits(
+  non_detects: [NonDetect],
+  measurements: [Measurement],
+  values: [F64],
+  numbering: Numbering,
+) fails NonDetectRefusal {
+  for index, non_detect in non_detects {
+    if numbering.sites.get(key_of(non_detect.at)) is some(site)
+        and values[site] > non_detect.limit {
+      source = measurements.find_where(each => each.at == non_detect.at)
+        else panic("the site was measured")
+      fail :measurement_above_limit(source, index)
+    }
+  }
+}
+
+// Returns the limit of each new site. A non-detect adds nothing where there's a measurement or a
+// lower limit.
+fn number_non_detects(non_detects: [NonDetect], edit numbering: Numbering) -> List<F64> {
+  lowest = lowest_limits(non_detects)
+  var limits = List<F64>()
+  for non_detect in non_detects {
+    key = key_of(non_detect.at)
+    if lowest.get(key) == non_detect.limit and not numbering.sites.has(key) {
+      _ = numbering.site_at(non_detect.at)
+      limits.push(non_detect.limit)
+    }
+  }
+
+  limits
+}
+
+fn lowest_limits(non_detects: [NonDetect]) -> Map<PointKey, F64> {
+  var lowest = Map<PointKey, F64>()
+  for non_detect in non_detects {
+    key = key_of(non_detect.at)
+    if lowest.get(key) is some(limit) and limit <= non_detect.limit { continue }
+    lowest[key] = non_detect.limit
+  }
+
+  lowest
 }
 
 // Returns the site of each target.
