@@ -7,7 +7,7 @@ import ./refusal { Refusal }
 pub type Distribution =
   // A bell curve around this mean, with the variogram's variance.
   | normal(F64)
-  // The measurements' own histogram, with tails out to these lowest and highest possible values.
+  // The readings' own histogram, with tails out to these lowest and highest possible values.
   // The variogram then describes their normal scores, and is scaled to a variance of 1.
   | like_measurements(F64, F64)
 
@@ -21,10 +21,23 @@ internal spec fn Distribution.suits(self, measured_values: [F64]) -> Bool {
   }
 }
 
+// A histogram has no values below a limit at its lower bound, and its lines never reach one that's
+// over its upper bound.
+internal fn Distribution.allows_limit(self, limit: F64) -> Bool {
+  match self {
+    :normal(_) => true
+    :like_measurements(low, high) => low < limit <= high
+  }
+}
+
 pub type Scale = bell(Bell) | histogram(Histogram)
 
-pub fn Scale.new(distribution: Distribution, variance: F64, measured_values: [F64]) -> Scale
-    fails Refusal {
+pub fn Scale.new(
+  distribution: Distribution,
+  variance: F64,
+  measured_values: [F64],
+  limits: [F64] = [],
+) -> Scale fails Refusal {
   claim succeeds == distribution.suits(measured_values)
 
   match distribution {
@@ -32,7 +45,7 @@ pub fn Scale.new(distribution: Distribution, variance: F64, measured_values: [F6
       if not numbers.is_usable(mean) { fail :bad_mean }
       :bell(Bell { mean, deviation: variance.sqrt() })
     }
-    :like_measurements(low, high) => :histogram(Histogram.new(measured_values, low, high))
+    :like_measurements(low, high) => :histogram(Histogram.new(measured_values, limits, low, high))
   }
 }
 
@@ -40,6 +53,13 @@ pub fn Scale.score_of(self, measured_value: F64) -> F64 {
   match self {
     :bell(bell) => (measured_value - bell.mean) / bell.deviation
     :histogram(histogram) => normal_quantile(histogram.share_below(measured_value))
+  }
+}
+
+pub fn Scale.score_of_limit(self, limit: F64) -> F64 {
+  match self {
+    :bell(_) => @score_of(limit)
+    :histogram(histogram) => normal_quantile(histogram.share_reaching(limit))
   }
 }
 
@@ -52,34 +72,94 @@ pub fn Scale.value_of(self, score: F64) -> F64 {
 
 pub type Bell { mean: F64, deviation: F64 }
 
-// `steps` is the lowest possible value, the measured values in order, and the highest possible one.
-pub type Histogram { steps: List<F64> } where steps.size >= 3
+// Straight lines that join each of `steps` to the next. Those are the lowest possible value, any
+// limit whose non-detects kept their shares, the measured values in order, and the highest possible
+// value. `ranks` says where each stands, in units of the share that a location starts with.
+pub type Histogram {
+  steps: List<F64>,
+  ranks: List<F64>,
+  first_measured: Size,
+  step_near: List<Size>,  // For each whole rank, the line that's half a rank before it.
+} where steps.size >= 3 and ranks.size == steps.size
 
-fn Histogram.new(values: [F64], low: F64, high: F64) -> Histogram fails Refusal {
+fn Histogram.new(values: [F64], limits: [F64], low: F64, high: F64) -> Histogram fails Refusal {
   if values.is_empty() { fail :no_measurements }
   holds_every_value = values.all(value => low <= value <= high)
   if not (holds_every_value and numbers.is_usable(low) and numbers.is_usable(high)) {
     fail :bad_bounds
   }
 
-  Histogram { steps: [low] + values.sorted() + [high] }
+  (rising_values, rising_limits) = (values.sorted(), limits.sorted())
+  (kept, shares) = hand_down(rising_values, rising_limits)
+  var steps: List<F64> = [low], ranks: List<F64> = [0.0], total = kept
+  if kept > 0.0 {
+    steps.push(rising_limits[0])
+    ranks.push(kept)
+  }
+
+  // Each measured value stands in the middle of its share.
+  first_measured = steps.size
+  for share in shares {
+    ranks.push(total + share / 2.0)
+    total += share
+  }
+
+  ranks.push(total)
+  step_near = List<Size>.filled_by(values.size + limits.size + 1, rank => {
+    ranks[1..].partition_point(end => end <= F64(rank) - 0.5)
+  })
+
+  Histogram { steps: steps + rising_values + [high], ranks, first_measured, step_near }
 }
+
+// Kaplan and Meier's rule. From the highest limit down, each non-detect hands its share to the
+// readings below it. Returns what the lowest non-detects keep, and each measured value's share.
+fn hand_down(rising_values: [F64], rising_limits: [F64]) -> (F64, List<F64>) {
+  var shares = List.filled(rising_values.size, 0.0), kept = 0.0
+
+  // The readings below the last limit have all been handed the same, so each of them has `held`.
+  var values_left = rising_values.size, limits_left = rising_limits.size, held = 1.0
+  while limits_left > 0 {
+    limit = rising_limits[limits_left - 1]
+    values_below = rising_values.partition_point(value => value < limit)
+    limits_below = rising_limits.partition_point(other => other < limit)
+    shares[values_below..values_left].fill(held)
+
+    handed = held * F64(limits_left - limits_below)
+    takers = values_below + limits_below
+    if takers == 0 { kept = handed } else { held += handed / F64(takers) }
+    values_left = values_below
+    limits_left = limits_below
+  }
+
+  shares[..values_left].fill(held)
+  (kept, shares)
+}
+
+fn Histogram.total(self) -> F64 { @ranks[@ranks.size - 1] }
 
 // Equal values count as half below, so that ties share a score whatever order they were given in.
 fn Histogram.share_below(self, measured_value: F64) -> F64 {
-  values = @steps[1..@steps.size - 1]
-  below = values.partition_point(value => value < measured_value)
-  up_to = values.partition_point(value => value <= measured_value)
-  F64(below + up_to) / F64(2 * values.size)
+  values = @steps[@first_measured..@steps.size - 1]
+  first = @first_measured + values.partition_point(value => value < measured_value)
+  last = @first_measured + values.partition_point(value => value <= measured_value) - 1
+  (@ranks[first] + @ranks[last]) / (2.0 * @total())
 }
 
-// Each measured value stands in the middle of an equal share, so each tail gets half a share.
+// Returns the lowest share at which the lines reach a limit that's within the bounds.
+fn Histogram.share_reaching(self, limit: F64) -> F64 {
+  step = @steps.partition_point(value => value < limit) - 1
+  along = (limit - @steps[step]) / (@steps[step + 1] - @steps[step])
+  (@ranks[step] + (@ranks[step + 1] - @ranks[step]) * along) / @total()
+}
+
+// This runs for every value that's drawn, so it looks its line up rather than search for it.
 fn Histogram.quantile(self, share: F64) -> F64 {
-  count = @steps.size - 2
-  rank = share * F64(count)
-  step = rank.round().to_int(0, count) else panic("a share is from 0 to 1")
-  start = max(F64(step) - 0.5, 0.0)
-  end = min(F64(step) + 0.5, F64(count))
+  rank = share * @total()
+  nearest = rank.round().to_int(0, @step_near.size - 1) else panic("a share is from 0 to 1")
+  var step = @step_near[nearest]
+  while @ranks[step + 1] <= rank and step + 2 < @ranks.size { step += 1 }
+  (start, end) = (@ranks[step], @ranks[step + 1])
   (low, high) = (@steps[step], @steps[step + 1])
 
   // Rounding could otherwise carry the value just past the highest possible one.
@@ -88,7 +168,7 @@ fn Histogram.quantile(self, share: F64) -> F64 {
 
 fn normal_share_below(score: F64) -> F64 { 0.5 * (-score / 2.0.sqrt()).erfc() }
 
-// This bisects, since it's only called once for each measurement.
+// This bisects, since it's only called once for each reading.
 fn normal_quantile(share: F64) -> F64 {
   var low = -10.0, high = 10.0
   for _ in 0..56 {

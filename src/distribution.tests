@@ -36,3 +36,80 @@ test "a histogram needs measurements, and bounds that hold them" {
   expect skewed([1.0, each(-0.1, 501.0)]) fails :bad_bounds
   expect Scale.new(:like_measurements(0.0, F64.infinity()), 1.0, [1.0]) fails :bad_bounds
 }
+
+fn censored(values: [F64], limits: [F64]) -> Histogram { Histogram.new(values, limits, 0.0, 100.0) }
+
+test "non-detects hand their shares down, and the lowest keep theirs" {
+  histogram = censored([20.0, 3.0, 8.0], [1.0, 5.0])
+  expect histogram.steps == [0.0, 1.0, 3.0, 8.0, 20.0, 100.0]
+  expect histogram.ranks.map(rank => rank / histogram.total()) == [0.0, 0.3, 0.45, 0.7, 0.9, 1.0]
+  expect histogram.share_reaching(1.0) == 0.3 and histogram.share_reaching(5.0) == 0.55
+  expect histogram.share_reaching(100.0) == 1.0
+}
+
+test "a measurement that equals a limit takes nothing from it, and stands above it" {
+  histogram = censored([5.0, 5.0], [5.0, 5.0])
+  expect histogram.share_reaching(5.0) == 0.5 and histogram.share_below(5.0) == 0.75
+}
+
+// Returns the (share, value) that the lines join. It hands on one non-detect's share at a time.
+fn plain_corners(values: [F64], limits: [F64]) -> List<(F64, F64)> {
+  start = 1.0 / F64(values.size + limits.size)
+  var measured = values.sorted().map(value => (value, start))
+  var non_detects = limits.sorted().map(limit => (limit, start))
+  var corners: List<(F64, F64)> = [(0.0, 0.0)], total = 0.0
+  while non_detects.pop() is some((limit, share)) {
+    takers = (measured + non_detects).count(other => other.0 < limit)
+    for edit other in measured {
+      if other.0 < limit { other.1 += share / F64(takers) }
+    }
+
+    for edit other in non_detects {
+      if other.0 < limit { other.1 += share / F64(takers) }
+    }
+
+    if takers == 0 {
+      total += share
+      corners = [(0.0, 0.0), (total, limit)]
+    }
+  }
+
+  for (value, share) in measured {
+    corners.push((total + share / 2.0, value))
+    total += share
+  }
+
+  corners + [(1.0, 100.0)]
+}
+
+// There are few values, so that they often equal each other, a limit or a bound.
+test "the histogram is what handing on one share at a time gives" (
+  first: u8,
+  others: [u8],
+  bytes: [u8],
+) {
+  values = (others + [first]).map(byte => 12.5 * F64(byte % 9))
+  limits = bytes.map(byte => 6.25 * F64(1 + byte % 16))
+  (histogram, corners) = (censored(values, limits), plain_corners(values, limits))
+
+  // The plain shares are off by up to 1e-12, and a line can rise by 100 in half a location's share.
+  room = 1e-12 * 200.0 * F64(values.size + limits.size)
+  for i in 1..corners.size {
+    ((start, low), (end, high)) = (corners[i - 1], corners[i])
+    for along in [0.0, 0.1, 0.5, 0.9, 1.0] {
+      expect histogram.quantile(start + (end - start) * along)
+        .is_near(low + (high - low) * along, room)
+    }
+
+    for limit in limits.filter(each => low < each <= high) {
+      expect histogram.share_reaching(limit)
+        .is_near(start + (end - start) * (limit - low) / (high - low), 1e-12)
+    }
+  }
+
+  for value in values {
+    tied = corners[..corners.size - 1].last_items(values.size).filter(corner => corner.1 == value)
+    expect histogram.share_below(value)
+      .is_near(tied.sum(corner => corner.0) / F64(tied.size), 1e-12)
+  }
+}
