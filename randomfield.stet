@@ -1,5 +1,5 @@
 // Draws plausible surfaces that pass through known measurements, by sequential Gaussian simulation.
-// Start with `Field.new`, and then call `draw`.
+// Start with `Field.new` or `Field.with_non_detects`, and then call `draw`.
 
 pub module
 
@@ -18,6 +18,7 @@ import ./src/variogram
 pub type Point = geometry.Point
 pub type Grid = grid.Grid
 pub type Measurement = sites.Measurement
+pub type NonDetect = sites.NonDetect
 
 // The model.
 pub type Distribution = distribution.Distribution
@@ -32,3 +33,4 @@ pub type Field = field.Field
 pub type RandomNumbers = path.RandomNumbers
 pub type Ensemble = ensemble.Ensemble
 pub type Refusal = refusal.Refusal
+pub type NonDetectRefusal = refusal.NonDetectRefusal

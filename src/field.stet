@@ -13,7 +13,8 @@ import ./path {
 }
 import ./refusal { NonDetectRefusal, Refusal }
 import ./scores { Draw, Fit, Scores }
-import ./sites { Measurement, Sites, are_consistent }
+import ./settling { have_run_away, settle, settling_order }
+import ./sites { Measurement, NonDetect, Sites, are_consistent }
 import ./variogram { Variogram }
 
 // Inputs that have been checked and indexed, from which any number of surfaces can be drawn.
@@ -23,11 +24,16 @@ pub type Field {
   finder: Finder,
   scale: Scale,
   measured_scores: List<F64>,
+  limit_scores: List<F64>,
 }
   claim @finder.indexes(@sites.points)
   claim @measured_scores.size == @sites.measured_values.size
   claim every site, value in @sites.measured_values {
     identical(@measured_scores[site], @scale.score_of(value))
+  }
+  claim @limit_scores.size == @sites.limits.size
+  claim every position, limit in @sites.limits {
+    identical(@limit_scores[position], @scale.score_of_limit(limit))
   }
 
 pub fn Field.new(
@@ -59,15 +65,38 @@ pub fn Field.new(
     }
   }
 
-  sites = Sites.new(measurements, targets) catch NonDetectRefusal(_) {
-    panic("there are no non-detects")
+  Field.with_non_detects(
+    measurements,
+    [],
+    targets,
+    distribution,
+    variogram,
+    search,
+  ) catch NonDetectRefusal(_) {
+    panic("there are no non-detects to refuse")
+  }
+}
+
+// Like `new`, for a survey in which some readings only say that the value is at most a limit.
+pub fn Field.with_non_detects(
+  measurements: [Measurement],
+  non_detects: [NonDetect],
+  targets: [Point],
+  distribution: Distribution,
+  variogram: Variogram,
+  search: Search,
+) -> Field fails Refusal | NonDetectRefusal {
+  sites = Sites.new(measurements, targets, non_detects)
+  variogram.validate()
+  scale = Scale.new(distribution, variogram.variance(), sites.measured_values, sites.limits)
+  if non_detects.find_where(each => not distribution.allows_limit(each.limit)) is some(index) {
+    fail NonDetectRefusal.limit_out_of_bounds(index)
   }
 
-  variogram.validate()
-  scale = Scale.new(distribution, variogram.variance(), sites.measured_values)
   finder = Finder.new(sites.points, search)
   measured_scores = sites.measured_values.map(value => scale.score_of(value))
-  Field { sites, variogram, finder, scale, measured_scores }
+  limit_scores = sites.limits.map(limit => scale.score_of_limit(limit))
+  Field { sites, variogram, finder, scale, measured_scores, limit_scores }
 }
 
 // Draws `count` surfaces. It uses every core, and the result doesn't depend on how many there are.
@@ -88,7 +117,7 @@ pub fn Field.draw(self, count: Size, edit rng: random.Rng, surfaces_per_path: Si
       first = batch * surfaces_per_path
       size = min(surfaces_per_path, count - first)
       numbers = numbers_for_batch(next_seed(old rng), batch, @sites.of_target.size, size)
-      walked = @walk(path_through(@sites, numbers.0), numbers.1, size)
+      walked = @walk(path_through(@sites, numbers.0), numbers.1, size, @hidden_runs(numbers.2))
       every index in 0..size { @shows(result.surfaces[first + index], walked, index) }
     }
   }
@@ -110,7 +139,7 @@ pub fn Field.draw(self, count: Size, edit rng: random.Rng, surfaces_per_path: Si
   prove every index, batch in batches {
     size = min(surfaces_per_path, count - index * surfaces_per_path)
     numbers = numbers_for_batch(seed, index, @sites.of_target.size, size)
-    walked = @walk(path_through(@sites, numbers.0), numbers.1, size)
+    walked = @walk(path_through(@sites, numbers.0), numbers.1, size, @hidden_runs(numbers.2))
     every i, surface in batch { @shows(surface, walked, i) }
   }
 
@@ -152,7 +181,9 @@ fn joined(take batches: List<List<List<F64>>>, per_batch: Size, count: Size) -> 
 }
 
 // Draws one surface from each item of `supplied`, for a caller that has its own random numbers.
-pub fn Field.draw_from(self, supplied: [RandomNumbers]) -> Ensemble fails Refusal {
+// If there are non-detects, each surface also needs a seed of its own, for its hidden values.
+pub fn Field.draw_from(self, supplied: [RandomNumbers], seeds: [u64] = []) -> Ensemble
+    fails Refusal {
   claim if succeeds {
     result.surfaces.size == supplied.size and result.target_count == @sites.of_target.size
   }
@@ -163,7 +194,8 @@ pub fn Field.draw_from(self, supplied: [RandomNumbers]) -> Ensemble fails Refusa
 
   claim if succeeds {
     every index, numbers in supplied {
-      walked = @walk(path_through(@sites, numbers.order), numbers.normals, 1)
+      hidden = @hidden_runs(seed_at(seeds, index))
+      walked = @walk(path_through(@sites, numbers.order), numbers.normals, 1, hidden)
       @shows(result.surfaces[index], walked, 0)
     }
   }
@@ -173,7 +205,20 @@ pub fn Field.draw_from(self, supplied: [RandomNumbers]) -> Ensemble fails Refusa
     fail :bad_random_numbers(index)
   }
 
-  Ensemble.new(parallel.map(supplied, numbers => @surface_from(numbers)), target_count)
+  if not @sites.limits.is_empty() and seeds.size < supplied.size {
+    fail :bad_random_numbers(seeds.size)
+  }
+
+  surfaces = parallel.filled_by(
+    supplied.size,
+    index => @surface_from(supplied[index], seed_at(seeds, index)),
+  )
+  Ensemble.new(surfaces, target_count)
+}
+
+// Returns a list of just this surface's seed. A field with no non-detects needn't be given one.
+fn seed_at(seeds: [u64], index: Size) -> List<u64> {
+  if seeds.get(index) is some(seed) { [seed] } else { [] }
 }
 
 fn Field.draw_batch(self, seed: u64, batch: Size, count: Size) -> List<List<F64>> fails Refusal {
@@ -183,51 +228,67 @@ fn Field.draw_batch(self, seed: u64, batch: Size, count: Size) -> List<List<F64>
 
   claim if succeeds {
     numbers = numbers_for_batch(seed, batch, @sites.of_target.size, count)
-    walked = @walk(path_through(@sites, numbers.0), numbers.1, count)
+    walked = @walk(path_through(@sites, numbers.0), numbers.1, count, @hidden_runs(numbers.2))
     every index, surface in result { @shows(surface, walked, index) }
   }
 
-  (order, normals) = numbers_for_batch(seed, batch, @sites.of_target.size, count)
-  @surfaces_along(order, normals, count)
+  (order, normals, seeds) = numbers_for_batch(seed, batch, @sites.of_target.size, count)
+  @surfaces_along(order, normals, count, seeds)
 }
 
-fn Field.surface_from(self, numbers: RandomNumbers) -> List<F64> fails Refusal {
+fn Field.surface_from(self, numbers: RandomNumbers, seeds: [u64] = []) -> List<F64> fails Refusal {
   proved require lists_every_target(numbers.order, @sites.of_target.size)
   claim if succeeds { @sites.are_honored_by(result) }
   claim if succeeds {
-    @shows(result, @walk(path_through(@sites, numbers.order), numbers.normals, 1), 0)
+    walked = @walk(path_through(@sites, numbers.order), numbers.normals, 1, @hidden_runs(seeds))
+    @shows(result, walked, 0)
   }
 
-  @surfaces_along(numbers.order, numbers.normals, 1)[0]
+  @surfaces_along(numbers.order, numbers.normals, 1, seeds)[0]
 }
 
-// Draws `count` surfaces on one path. `normals` has a run of `count` numbers for each target.
-fn Field.surfaces_along(self, order: [Int], normals: [F64], count: Size) -> List<List<F64>>
-    fails Refusal {
+// Draws `count` surfaces on one path. `normals` has a run of `count` numbers for each target. If
+// there are non-detects, `seeds` has one for each surface.
+fn Field.surfaces_along(
+  self,
+  order: [Int],
+  normals: [F64],
+  count: Size,
+  seeds: [u64] = [],
+) -> List<List<F64>> fails Refusal {
   proved require lists_every_target(order, @sites.of_target.size)
   claim if succeeds {
     result.size == count and every surface in result { @sites.are_honored_by(surface) }
   }
 
   claim if succeeds {
-    walked = @walk(path_through(@sites, order), normals, count)
+    walked = @walk(path_through(@sites, order), normals, count, @hidden_runs(seeds))
     every index, surface in result { @shows(surface, walked, index) }
   }
 
-  scores = @walk(path_through(@sites, order), normals, count)
+  scores = @walk(path_through(@sites, order), normals, count, @hidden_runs(seeds))
   if scores.have_run_away() { fail :unstable }
 
   List.filled_by(count, index => @surface_of(scores, index))
 }
 
-// True if each unmeasured target has the value of its site's score on the surface with this index.
+// True if each unmeasured target has the value of its site's score on the surface with this index,
+// or its limit if that's lower.
 spec fn Field.shows(self, surface: [F64], scores: Scores, index: Int) -> Bool {
   opaque
 
   surface.size == @sites.of_target.size and every target, site in @sites.of_target {
     site < @sites.measured_values.size
-      or identical(surface[target], @scale.value_of(scores.score(site, index)))
+      or is_capped(
+        surface[target],
+        @scale.value_of(scores.score(site, index)),
+        @sites.limit_at(site),
+      )
   }
+}
+
+spec fn is_capped(shown: F64, value: F64, limit: F64?) -> Bool {
+  identical(shown, if limit is some(most) and not (value <= most) { most } else { value })
 }
 
 // A measured value is copied, since converting it to a score and back would round it.
@@ -237,8 +298,44 @@ fn Field.surface_of(self, scores: Scores, index: Size) -> List<F64> {
   claim @shows(result, scores, index)
 
   @sites.of_target.map(site => {
-    @sites.measured_values.get(site) else @scale.value_of(scores.get(site, index))
+    @sites.measured_values.get(site) else @value_at(site, scores.get(site, index))
   })
+}
+
+// A score that's within its limit can be rounded to a value that isn't.
+fn Field.value_at(self, site: Size, score: F64) -> F64 {
+  value = @scale.value_of(score)
+  if @sites.limit_at(site) is some(limit) and not (value <= limit) { limit } else { value }
+}
+
+// Returns, for each non-detect, its hidden score on the surface of each seed.
+fn Field.hidden_runs(self, seeds: [u64]) -> List<List<F64>> fails Refusal {
+  if @limit_scores.is_empty() { return [] }
+
+  by_surface = seeds.map(seed => @hidden_scores(seed))
+  List.filled_by(@limit_scores.size, position => by_surface.map(scores => scores[position]))
+}
+
+// A caller may have made a surface's other numbers from the same seed, so this is a far-off stream.
+const hidden_stream = 1 << 61
+
+fn Field.hidden_scores(self, seed: u64) -> List<F64> fails Refusal {
+  var rng = random.stream(seed, hidden_stream)
+  fits = @fits_for_settling(settling_order(@limit_scores, edit rng))
+  hidden = settle(fits, @measured_scores, @limit_scores, edit rng)
+  if have_run_away(hidden, fits, @measured_scores, @limit_scores) { fail :unstable }
+  hidden
+}
+
+// Fits each non-detect in this order to the measurements and the earlier ones.
+fn Field.fits_for_settling(self, order: [Size]) -> List<Fit> {
+  sites = order.map(position => Size(@measured_scores.size + position))
+  var turns = List.filled(@sites.points.size, Int.max_value()), fits = List<Fit>()
+  turns[..@measured_scores.size].fill(-1)
+  for step, site in sites { turns[site] = step }
+
+  @fit_all(sites, @finder.schedule(turns), edit fits)
+  fits
 }
 
 // A path is walked in this many legs. Longer ones make better use of the cache, but need more
@@ -246,22 +343,22 @@ fn Field.surface_of(self, scores: Scores, index: Size) -> List<F64> {
 const leg_count = 16
 
 // Draws the site of each target on the path in turn.
-fn Field.walk(self, path: [Int], normals: [F64], count: Size) -> Scores {
+fn Field.walk(self, path: [Int], normals: [F64], count: Size, hidden: [List<F64>]) -> Scores {
   proved require visits_each_site_once(@sites, path)
-  claim result.count == count and @has_walked(path, normals, result)
+  claim result.count == count and @has_walked(path, normals, hidden, result)
 
   schedule = @finder.schedule(turns_along(@sites, path))
-  var scores = Scores.new(@sites.points.size, @measured_scores, count)
+  var scores = Scores.new(@sites.points.size, @measured_scores, count, hidden)
   var fits = List<Fit>(), start = 0
   while start < path.size {
     invariant 0 <= start <= path.size
-    invariant scores.count == count and @has_walked(path[..start], normals, scores)
+    invariant scores.count == count and @has_walked(path[..start], normals, hidden, scores)
     decreases path.size - start
 
     leg = path[start..].first_items(path.size / leg_count + 1)
     @fit_all(leg.map(target => @sites.of_target[target]), schedule, edit fits)
     for step, target in leg {
-      invariant scores.count == count and @has_walked(path[..start + step], normals, scores)
+      invariant scores.count == count and @has_walked(path[..start + step], normals, hidden, scores)
 
       prove @keeps_to_limits(fits[step], @sites.of_target[target], schedule)
       prove target == path[start + step]
@@ -275,12 +372,23 @@ fn Field.walk(self, path: [Int], normals: [F64], count: Size) -> Scores {
   scores
 }
 
-// True if the scores came from the measurements and from one draw for each of these steps.
-spec fn Field.has_walked(self, steps: [Int], normals: [F64], scores: Scores) -> Bool {
+// True if the scores came from the readings and from one draw for each of these steps.
+spec fn Field.has_walked(
+  self,
+  steps: [Int],
+  normals: [F64],
+  hidden: [List<F64>],
+  scores: Scores,
+) -> Bool {
   scores.is_known.size == @sites.points.size
     and every site, is_known in scores.is_known { is_known == is_known_after(@sites, steps, site) }
     and every site, score in @measured_scores {
       every surface in 0..scores.count { identical(scores.score(site, surface), score) }
+    }
+    and every position, run in hidden {
+      run.size == scores.count and every surface, score in run {
+        identical(scores.score(@measured_scores.size + position, surface), score)
+      }
     }
     and scores.draws.size == steps.size
     and every step, draw in scores.draws {

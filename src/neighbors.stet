@@ -62,7 +62,7 @@ pub fn Finder.region_of(self, site: Size) -> Int { @tree.leaf_of_site[site] }
 
 pub data Neighbor { site: Size, squared_distance: SquaredDistance }
 
-// A tie goes to the lower site, so to a measurement before a drawn value.
+// A tie goes to the lower site, so to a measurement, then a non-detect, and then a target.
 fn Neighbor.is_before(self, other: Neighbor) -> Bool {
   @squared_distance < other.squared_distance
     or (@squared_distance == other.squared_distance and @site < other.site)

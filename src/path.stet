@@ -5,7 +5,7 @@ import ./numbers
 import ./sites { Sites }
 
 // `order` has each target's index once, in the order of the visits. `normals[i]` is the standard
-// normal number for target i. It's unused if that location was measured or visited earlier.
+// normal number for target i. It's unused if that location has a reading or was visited earlier.
 pub data RandomNumbers { order: List<Int>, normals: List<F64> }
 
 pub spec fn lists_every_target(order: [Int], target_count: Int) -> Bool {
@@ -28,22 +28,23 @@ pub fn random_order(target_count: Size, edit rng: random.Rng) -> List<Int> {
   order
 }
 
-// Returns the order of a batch of `count` surfaces, and a run of their normal numbers for each
-// target.
+// Returns the order of a batch of `count` surfaces, a run of their normal numbers for each target,
+// and a seed for each surface's hidden values.
 pub fn numbers_for_batch(
   seed: u64,
   batch: Size,
   target_count: Size,
   count: Size,
-) -> (List<Int>, List<F64>) {
+) -> (List<Int>, List<F64>, List<u64>) {
   claim lists_every_target(result.0, target_count)
 
   var rng = random.stream(seed, batch)
   order = random_order(target_count, edit rng)
-  (order, List.filled_by(target_count * count, _ => rng.normal()))
+  normals = List.filled_by(target_count * count, _ => rng.normal())
+  (order, normals, List.filled_by(count, _ => rng.next()))
 }
 
-// True if the path visits each unmeasured site once, and no measured one.
+// True if the path visits each site once, except that it skips those with a reading.
 pub spec fn visits_each_site_once(sites: Sites, path: [Int]) -> Bool {
   repeats_no_site(sites, path)
     and every site in 0..sites.points.size { is_known_after(sites, path, site) }
@@ -57,9 +58,9 @@ pub spec fn repeats_no_site(sites: Sites, path: [Int]) -> Bool {
   }
 }
 
-// True if the site was measured, or is visited in these steps.
+// True if the site has a reading, or is visited in these steps.
 pub spec fn is_known_after(sites: Sites, steps: [Int], site: Int) -> Bool {
-  0 <= site < sites.measured_values.size or any target in steps {
+  0 <= site < sites.reading_count() or any target in steps {
     0 <= target < sites.of_target.size and sites.of_target[target] == site
   }
 }
@@ -76,13 +77,13 @@ spec fn follows_order(sites: Sites, path: [Int], order: [Int]) -> Bool {
   }
 }
 
-// Returns the targets in `order` that need a value drawn, which is the first at each unmeasured
-// site.
+// Returns the targets in `order` that need a value drawn, which is the first at each site that
+// has no reading.
 pub fn path_through(sites: Sites, order: [Int]) -> List<Int> {
   claim if lists_every_target(order, sites.of_target.size) { visits_each_site_once(sites, result) }
   claim follows_order(sites, result, order)
 
-  var is_taken = List.filled_by(sites.points.size, site => site < sites.measured_values.size)
+  var is_taken = List.filled_by(sites.points.size, site => site < sites.reading_count())
   var path = List<Int>()
   for done, target in order {
     invariant every site, taken in is_taken { taken == is_known_after(sites, path, site) }
@@ -100,10 +101,10 @@ pub fn path_through(sites: Sites, order: [Int]) -> List<Int> {
   path
 }
 
-// True if each site's turn is the step of the path that visits it, or -1 if it was measured.
+// True if each site's turn is the step of the path that visits it, or -1 if it has a reading.
 pub spec fn are_turns_along(sites: Sites, path: [Int], turns: [Int]) -> Bool {
   turns.size == sites.points.size
-    and every site in 0..sites.measured_values.size { turns[site] == -1 }
+    and every site in 0..sites.reading_count() { turns[site] == -1 }
     and every step, target in path {
       0 <= target < sites.of_target.size and turns[sites.of_target[target]] == step
     }

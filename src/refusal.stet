@@ -40,8 +40,7 @@ pub Refusal is Shown {
       :bad_mean => "the mean has to be {usable}"
       :no_measurements => "a distribution like the measurements needs at least one of them"
       :bad_bounds => "the bounds have to hold every measured value, and be {usable}"
-      :bad_random_numbers(index) =>
-        "random numbers {index} have to visit each target once, and give it a number {usable}"
+      :bad_random_numbers(index) => "random numbers {index} have to visit each target once, give it a number {usable}, and come with a seed if there are non-detects"
       :bad_threshold => "the threshold is NaN"
       :unstable =>
         "a surface ran far out of range: add a nugget, and visit targets in a random order"
@@ -53,6 +52,7 @@ pub Refusal is Shown {
 pub type NonDetectRefusal =
   | bad_non_detect(Size)
   | measurement_above_limit(Size, Size)  // The measurement's position, and then the non-detect's.
+  | limit_out_of_bounds(Size)
 
 pub NonDetectRefusal is Shown {
   fn text(self) -> LogLine {
@@ -61,6 +61,8 @@ pub NonDetectRefusal is Shown {
         "non-detect {index} needs coordinates and a limit from -{max_magnitude} to {max_magnitude}"
       :measurement_above_limit(measurement, non_detect) =>
         "measurement {measurement} is above the limit of non-detect {non_detect}, at one location"
+      :limit_out_of_bounds(index) =>
+        "non-detect {index} needs a limit that's above the lower bound, and at most the upper"
     }
   }
 }

@@ -8,7 +8,7 @@ pub data Fit { site: Size = 0, weights: List<(Size, F64)> = [], spread: F64 = 1.
 pub spec data Draw { fit: Fit, normals: List<F64> }
 
 // `values` has a run of `count` scores for each site, and `run` is space for the one being drawn.
-// `largest_inputs` has, for each surface, the size of the largest measured score or normal number
+// `largest_inputs` has, for each surface, the size of the largest reading's score or normal number
 // that its draws have used.
 pub type Scores {
   pub readonly count: Size,
@@ -16,7 +16,7 @@ pub type Scores {
   pub readonly draws: ProofOnly<List<Draw>> = proof_only([]),
   values: List<F64>,
   run: List<F64>,
-  measured_count: Size,
+  reading_count: Size,
   largest_inputs: List<F64>,
 }
   claim @values.size == @is_known.size * @count and @run.size == @count
@@ -24,25 +24,39 @@ pub type Scores {
 
 pub spec fn Scores.knows(self, site: Int) -> Bool { 0 <= site < @is_known.size and @is_known[site] }
 
-// Starts with just the measured sites known, which come first.
-pub fn Scores.new(site_count: Size, measured: [F64], count: Size) -> Scores {
+// Starts with just the readings known. The measured sites come first, and then one for each of
+// `hidden`, which has that site's score on each surface.
+pub fn Scores.new(
+  site_count: Size,
+  measured: [F64],
+  count: Size,
+  hidden: [List<F64>] = [],
+) -> Scores {
   claim result.count == count and result.is_known.size == site_count and result.draws.size == 0
-  claim every site, is_known in result.is_known { is_known == (site < measured.size) }
+  claim every site, is_known in result.is_known { is_known == (site < measured.size + hidden.size) }
   claim every site, score in measured {
     every surface in 0..count { identical(result.score(site, surface), score) }
+  }
+
+  claim every position, run in hidden {
+    run.size == count and every surface, score in run {
+      identical(result.score(measured.size + position, surface), score)
+    }
   }
 
   // No unknown score is ever read. A NaN makes a slip show in the tests too, before any proof.
   var values = List.filled(site_count * count, F64.nan())
   for site, score in measured { values.chunk(site, count).fill(score) }
+  for position, run in hidden { values.chunk(measured.size + position, count).copy_from(run) }
 
-  spec is_known = range_list(0, site_count).map(site => site < measured.size)
+  reading_count = measured.size + hidden.size
+  spec is_known = range_list(0, site_count).map(site => site < reading_count)
   Scores {
     count,
     is_known: proof_only(is_known),
     values,
     run: List.filled(count, 0.0),
-    measured_count: measured.size,
+    reading_count,
     largest_inputs: List.filled(count, 0.0),
   }
 }
@@ -63,13 +77,15 @@ pub fn Scores.get(self, site: Size, surface: Size) -> F64 {
 const max_overshoot = 3.0
 const max_luck = 10.0
 
+pub fn largest_sound_score(largest_input: F64) -> F64 { max_overshoot * largest_input + max_luck }
+
 // A very smooth model can magnify errors at each step, most of all if the order isn't random.
 // This is also true if a drawn score is NaN.
 pub fn Scores.have_run_away(self) -> Bool {
   proved require every is_known in @is_known { is_known }
 
-  limits = @largest_inputs.map(largest => max_overshoot * largest + max_luck)
-  for run in @values[@measured_count * @count..].chunks(@count) {
+  limits = @largest_inputs.map(largest_sound_score)
+  for run in @values[@reading_count * @count..].chunks(@count) {
     for surface, score in run {
       if not (score.abs() <= limits[surface]) { return true }
     }
@@ -129,7 +145,7 @@ pub fn Scores.draw(edit self, fit: Fit, normals: [F64]) {
 
     scores = @values.chunk(neighbor, @count)
     add_weighted(scores, weight, edit @run)
-    if neighbor < @measured_count { keep_largest(scores, edit @largest_inputs) }
+    if neighbor < @reading_count { keep_largest(scores, edit @largest_inputs) }
   }
 
   @values.chunk(fit.site, @count).copy_from(@run)

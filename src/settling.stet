@@ -7,7 +7,7 @@
 // times, by Gibbs sampling.
 
 import random
-import ./scores { Fit }
+import ./scores { Fit, largest_sound_score }
 import ./truncated { normal_between }
 
 // Each round revises every hidden score twice. README.md says what this many rounds leave undone.
@@ -51,6 +51,21 @@ pub fn settle(fits: [Fit], measured: [F64], limits: [F64], edit rng: random.Rng)
   }
 
   step_of.map(step => hidden[step].score)
+}
+
+// Hidden scores count as inputs of the targets' draws, so one that ran away would excuse the rest.
+// This is also true if one is NaN.
+pub fn have_run_away(hidden: [F64], fits: [Fit], measured: [F64], limits: [F64]) -> Bool {
+  var largest_input = 0.0
+  for fit in fits {
+    // A limit only pushes a score down, so one that's above the mean excuses nothing.
+    largest_input = max(largest_input, -limits[fit.site - measured.size])
+    for (neighbor, _) in fit.weights {
+      if measured.get(neighbor) is some(score) { largest_input = max(largest_input, score.abs()) }
+    }
+  }
+
+  not hidden.all(score => score.abs() <= largest_sound_score(largest_input))
 }
 
 // `normal` is how many spreads the score is above its fit's mean. `followers` has the step of each

@@ -28,6 +28,8 @@ pub type Sites {
 // Returns how many sites have a measurement or a limit.
 pub fn Sites.reading_count(self) -> Size { @measured_values.size + @limits.size }
 
+pub fn Sites.limit_at(self, site: Size) -> F64? { @limits.get(site - @measured_values.size) }
+
 pub spec fn are_consistent(measurements: [Measurement]) -> Bool {
   every a in measurements {
     every b in measurements {

@@ -1,8 +1,12 @@
+import random
 import randomfield {
-  Ellipsoid, Field, Measurement, Point, RandomNumbers, Search, Shape, Structure, Variogram,
+  Ellipsoid, Field, Measurement, NonDetect, Point, RandomNumbers, Search, Shape, Structure,
+  Variogram,
 }
 
 pub fn reading(x: F64, value: F64) -> Measurement { Measurement { at: Point { x }, value } }
+
+pub fn below(x: F64, limit: F64) -> NonDetect { NonDetect { at: Point { x }, limit } }
 
 pub fn line(size: Size) -> List<Point> { List.filled_by(size, x => Point { x: F64(x) }) }
 
@@ -14,4 +18,22 @@ pub fn within(radius: F64) -> Search { Search { within: Ellipsoid.sphere(radius)
 
 pub fn surface_from(field: Field, order: [Int], normals: [F64]) -> List<F64> {
   field.draw_from([RandomNumbers { order, normals }]).surfaces[0]
+}
+
+pub fn mean_of(values: [F64]) -> F64 { values.sum() / F64(values.size) }
+
+pub fn deviation_of(values: [F64]) -> F64 {
+  mean = mean_of(values)
+  mean_of(values.map(value => (value - mean).powi(2))).sqrt()
+}
+
+pub fn share_over(values: [F64], threshold: F64) -> F64 {
+  F64(values.count(value => value > threshold)) / F64(values.size)
+}
+
+// Returns each target's values on `count` surfaces.
+pub fn values_by_target(field: Field, count: Size, surfaces_per_path: Size = 1) -> List<List<F64>> {
+  var rng = random.new(1)
+  ensemble = field.draw(count, edit rng, surfaces_per_path)
+  List.filled_by(ensemble.target_count, target => ensemble.surfaces.map(surface => surface[target]))
 }
