@@ -1,0 +1,47 @@
+// Reads known surfaces with 80% of the readings below a limit, and checks that the surfaces drawn
+// from those readings are over each threshold as often as the readings were.
+
+import random
+import randomfield { Ellipsoid, Field, Grid, Measurement, NonDetect, Search, Structure, Variogram }
+
+const grid = Grid { columns: 120, rows: 120 }
+const range = Ellipsoid.sphere(20.0)
+const variogram = Variogram { structures: [Structure { shape: :spherical, sill: 1.0, range }] }
+const search = Search { within: range }
+const truth_count = 8
+
+fn main() {
+  var rng = random.new(1), over_limit = 0.0, over_top_tenth = 0.0
+  points = grid.points()
+  truths = Field.new([], points, :normal(0.0), variogram, search).draw(truth_count, edit rng)
+  for truth in truths.surfaces {
+    all = List.filled_by(points.size, i => Measurement { at: points[i], value: truth[i].exp() })
+    readings = rng.sample(all, 360).sorted_by(reading => reading.value)
+    limit = (readings[287].value + readings[288].value) / 2.0
+    top_tenth = (readings[323].value + readings[324].value) / 2.0
+
+    non_detects = readings[..288].map(reading => NonDetect { at: reading.at, limit })
+    highest = 2.0 * readings[359].value
+    values = Field.with_non_detects(
+      readings[288..],
+      non_detects,
+      points,
+      :like_measurements(0.0, highest),
+      variogram,
+      search,
+    )
+      .draw(40, edit rng, surfaces_per_path: 5).surfaces
+      .flatten()
+    over_limit += percent_over(values, limit) / F64(truth_count)
+    over_top_tenth += percent_over(values, top_tenth) / F64(truth_count)
+  }
+
+  Console.print("{over_limit}% are over the limit, and {over_top_tenth}% are in the top tenth.")
+  if not (18.5 <= over_limit <= 21.5 and 9.0 <= over_top_tenth <= 11.0) {
+    panic("the surfaces aren't over the thresholds as often as the readings")
+  }
+}
+
+fn percent_over(values: [F64], threshold: F64) -> F64 {
+  100.0 * F64(values.count(value => value > threshold)) / F64(values.size)
+}
