@@ -44,3 +44,20 @@ test "a shared path is refused just if one of its surfaces would be alone" (seed
 
   expect field.surfaces_along(order, normals, count).size == count
 }
+
+test "each surface on a shared path has the hidden values of its own seed" (seed: u32) {
+  var rng = random.new(seed)
+  targets = List.filled_by(20, _ => Point { x: F64(rng.below(8)), y: F64(rng.below(8)) })
+  non_detects = targets[..5].map(at => NonDetect { at, limit: rng.normal() })
+  range = Ellipsoid.sphere(5.0)
+  variogram = Variogram { structures: [Structure { shape: :spherical, sill: 2.0, range }] }
+  field = Field.with_non_detects([], non_detects, targets, :normal(1.0), variogram, Search {
+    within: range,
+  })
+
+  (order, normals, seeds) = numbers_for_batch(seed, 0, targets.size, 3)
+  for index, surface in field.surfaces_along(order, normals, 3, seeds) {
+    own = List.filled_by(targets.size, target => normals[target * 3 + index])
+    expect surface == field.surface_from(RandomNumbers { order, normals: own }, [seeds[index]])
+  }
+}
