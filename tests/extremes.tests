@@ -1,6 +1,7 @@
 import random
 import randomfield {
-  Distribution, Ellipsoid, Field, Measurement, Point, Search, Shape, Structure, Variogram,
+  Distribution, Ellipsoid, Field, Measurement, NonDetect, Point, Search, Shape, Structure,
+  Variogram,
 }
 
 const lengths = [1e-50, 1e-9, 1.0, 3.0, 1e50]
@@ -60,4 +61,50 @@ test "numbers at the limits give finite surfaces through the measurements" (
 // later one extrapolates them, to three times the measurements' distance from the mean.
 test "a gaussian surface can run away if the search misses its most similar sites" {
   expect is_sound_at_the_limits(922515340, :gaussian, true) fails :unstable
+}
+
+fn keeps_to_odd_limits(seed: u32, shape: Shape, is_normal: Bool, is_measured: Bool) -> Bool {
+  var rng = random.new(seed)
+  targets =
+    List.filled_by(16, _ => Point { x: pick(numbers, edit rng), y: pick(numbers, edit rng) })
+  reading = Measurement { at: Point { x: 2.0 }, value: pick(numbers, edit rng) }
+
+  // The last of the numbers is the histogram's lower bound, which a limit can't equal.
+  limits = if is_normal { numbers[..] } else { numbers[..numbers.size - 1] }
+  non_detects = targets[..8].map(at => NonDetect { at, limit: pick(limits, edit rng) })
+  distribution: Distribution = if is_normal {
+    :normal(pick(numbers, edit rng))
+  } else {
+    :like_measurements(-1e50, 1e50)
+  }
+
+  structure = Structure { shape, sill: pick(variances, edit rng), range: odd_ellipsoid(edit rng) }
+  search = Search { within: odd_ellipsoid(edit rng), max_neighbors: Int.max_value() }
+  field = Field.with_non_detects(
+    if is_measured { [reading] } else { [] },
+    non_detects,
+    targets,
+    distribution,
+    Variogram { structures: [structure] },
+    search,
+  )
+  surface = field.draw(1, edit rng).surfaces[0]
+  surface.all(drawn => drawn.is_finite())
+    and not List.filled_by(8, i => surface[i] <= non_detects[i].limit).has(false)
+}
+
+test "non-detects at the limits give finite surfaces that keep to them" (seed: u32) {
+  shape = each(Shape.all)
+  (is_normal, is_measured) = each((true, false), (true, true), (false, true))
+
+  // Limits alone never make a rough shape run away, but they can with a measurement, as below.
+  may_run_away = shape == :gaussian or is_measured
+  expect (keeps_to_odd_limits(seed, shape, is_normal, is_measured) catch :unstable { may_run_away })
+}
+
+// A limit is 31,000 deviations below a measurement that should be the same. Another non-detect is
+// as alike, but has only that limit in reach, so it's dragged five times as far down to explain the
+// gap.
+test "a hidden value can run away if the search misses its most similar measurement" {
+  expect keeps_to_odd_limits(3070007360, :spherical, true, true) fails :unstable
 }

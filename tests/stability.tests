@@ -2,8 +2,8 @@
 // magnifies their errors.
 
 import random
-import randomfield { Field, Grid, Measurement, Point, Search, Variogram }
-import ./helpers { line, reading, simple, surface_from, within }
+import randomfield { Field, Grid, Measurement, NonDetect, Point, Search, Variogram }
+import ./helpers { below, line, reading, simple, surface_from, within }
 
 fn has_spikes_on_clustered_targets(nugget: F64, max_neighbors: Int) -> Bool {
   var rng = random.new(1)
@@ -97,4 +97,38 @@ test "a surface is refused just if it outgrows the numbers that its draws used" 
   } else {
     expect surface_from(field, order, normals) == expected
   }
+}
+
+test "a limit that's far from the mean isn't taken for a runaway" {
+  variogram = simple(each(:exponential, :spherical, :gaussian), 1.0, 10.0)
+  limit = each(-40.0, -1e6, -1e50, 1e50)
+  others: List<NonDetect> = each([], [below(1.0, 0.0), below(1.001, 0.0), below(9.0, 0.0)])
+  targets = Grid { columns: 12, rows: 12 }.points()
+  field = Field.with_non_detects(
+    [],
+    others + [below(0.0, limit)],
+    targets,
+    :normal(0.0),
+    variogram,
+    within(10.0),
+  )
+  var rng = random.new(1)
+  ensemble = field.draw(5, edit rng)
+  expect ensemble.exceedance_counts(limit)[0] == 0
+  expect limit > 0.0 or ensemble.exceedance_counts(limit / 2.0)[1] == 0
+}
+
+fn steep_surfaces(non_detects: [NonDetect], targets: [Point]) -> List<List<F64>> {
+  (readings, variogram) = ([reading(0.0, 1.0), reading(0.1, -1.0)], simple(:gaussian, 1.0, 20.0))
+  var rng = random.new(1)
+  Field.with_non_detects(readings, non_detects, targets, :normal(0.0), variogram, within(20.0))
+    .draw(1, edit rng).surfaces
+}
+
+test "a hidden value that runs away is refused, however high its limit" {
+  expect steep_surfaces([below(8.0, each(0.0, 9999.0))], [Point { x: 8.0 }]) fails :unstable
+}
+
+test "a limit that's out of every target's reach doesn't hide a runaway" {
+  expect steep_surfaces([below(1e6, -9999.0)], line(9)) fails :unstable
 }
