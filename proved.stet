@@ -2,7 +2,7 @@
 
 import random
 import ./randomfield {
-  Distribution, Ensemble, Field, Measurement, Point, RandomNumbers, Search, Variogram,
+  Distribution, Ensemble, Field, Measurement, NonDetect, Point, RandomNumbers, Search, Variogram,
 }
 
 spec fn passes_through(surface: [F64], targets: [Point], measurements: [Measurement]) -> Bool {
@@ -83,4 +83,80 @@ pub fn conflicting_measurements_are_refused(
   }
 
   Field.new(measurements, targets, distribution, variogram, search)
+}
+
+spec fn keeps_to_limits(surface: [F64], targets: [Point], non_detects: [NonDetect]) -> Bool {
+  surface.size == targets.size and every index, target in targets {
+    every non_detect in non_detects {
+      if non_detect.at == target { surface[index] <= non_detect.limit }
+    }
+  }
+}
+
+spec fn honors(
+  surface: [F64],
+  targets: [Point],
+  measurements: [Measurement],
+  non_detects: [NonDetect],
+) -> Bool {
+  keeps_to_limits(surface, targets, non_detects)
+    and passes_through(surface, targets, measurements)
+    and has_one_value_per_location(surface, targets)
+}
+
+pub fn drawn_surfaces_are_never_above_a_limit(
+  measurements: [Measurement],
+  non_detects: [NonDetect],
+  targets: [Point],
+  distribution: Distribution,
+  variogram: Variogram,
+  search: Search,
+  count: Size,
+  edit rng: random.Rng,
+  surfaces_per_path: Size,
+) -> Ensemble {
+  require surfaces_per_path >= 1
+  claim if succeeds {
+    result.surfaces.size == count
+      and every surface in result.surfaces { honors(surface, targets, measurements, non_detects) }
+  }
+
+  Field.with_non_detects(measurements, non_detects, targets, distribution, variogram, search)
+    .draw(count, edit rng, surfaces_per_path)
+}
+
+pub fn nor_are_surfaces_from_supplied_numbers(
+  measurements: [Measurement],
+  non_detects: [NonDetect],
+  targets: [Point],
+  distribution: Distribution,
+  variogram: Variogram,
+  search: Search,
+  supplied: [RandomNumbers],
+  seeds: [u64],
+) -> Ensemble {
+  claim if succeeds {
+    result.surfaces.size == supplied.size
+      and every surface in result.surfaces { honors(surface, targets, measurements, non_detects) }
+  }
+
+  Field.with_non_detects(measurements, non_detects, targets, distribution, variogram, search)
+    .draw_from(supplied, seeds)
+}
+
+pub fn a_measurement_above_a_limit_is_refused(
+  measurements: [Measurement],
+  non_detects: [NonDetect],
+  targets: [Point],
+  distribution: Distribution,
+  variogram: Variogram,
+  search: Search,
+) -> Field {
+  claim if succeeds {
+    every a in measurements {
+      every b in non_detects { a.at != b.at or a.value <= b.limit }
+    }
+  }
+
+  Field.with_non_detects(measurements, non_detects, targets, distribution, variogram, search)
 }

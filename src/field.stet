@@ -13,8 +13,8 @@ import ./path {
 }
 import ./refusal { NonDetectRefusal, Refusal }
 import ./scores { Draw, Fit, Scores }
-import ./settling { have_run_away, settle, settling_order }
-import ./sites { Measurement, NonDetect, Sites, are_consistent }
+import ./settling { has_no_repeats, have_run_away, settle, settling_order }
+import ./sites { Measurement, NonDetect, Sites, are_consistent, are_within_limits }
 import ./variogram { Variogram }
 
 // Inputs that have been checked and indexed, from which any number of surfaces can be drawn.
@@ -65,6 +65,8 @@ pub fn Field.new(
     }
   }
 
+  claim if succeeds { result.sites.limits.is_empty() }
+
   Field.with_non_detects(
     measurements,
     [],
@@ -86,6 +88,37 @@ pub fn Field.with_non_detects(
   variogram: Variogram,
   search: Search,
 ) -> Field fails Refusal | NonDetectRefusal {
+  claim succeeds
+    == (measurements.all(each => each.is_usable())
+      and non_detects.all(each => each.is_usable())
+      and targets.all(each => each.is_usable())
+      and are_consistent(measurements)
+      and are_within_limits(measurements, non_detects)
+      and variogram.is_valid()
+      and distribution.suits(measurements.map(each => each.value))
+      and non_detects.all(each => distribution.allows_limit(each.limit))
+      and search.max_neighbors >= 1
+      and search.within.is_usable())
+  claim if succeeds {
+    identical(result.finder.search, search) and identical(result.variogram, variogram)
+  }
+
+  claim if succeeds {
+    every index, target in targets { result.sites.points[result.sites.of_target[index]] == target }
+  }
+
+  claim if succeeds {
+    every site in 0..result.sites.measured_values.size {
+      result.sites.comes_from(site, measurements)
+    }
+  }
+
+  claim if succeeds {
+    every position in 0..result.sites.limits.size {
+      result.sites.limit_comes_from(position, non_detects)
+    }
+  }
+
   sites = Sites.new(measurements, targets, non_detects)
   variogram.validate()
   scale = Scale.new(distribution, variogram.variance(), sites.measured_values, sites.limits)
@@ -117,7 +150,7 @@ pub fn Field.draw(self, count: Size, edit rng: random.Rng, surfaces_per_path: Si
       first = batch * surfaces_per_path
       size = min(surfaces_per_path, count - first)
       numbers = numbers_for_batch(next_seed(old rng), batch, @sites.of_target.size, size)
-      walked = @walk(path_through(@sites, numbers.0), numbers.1, size, @hidden_runs(numbers.2))
+      walked = @walk(path_through(@sites, numbers.0), numbers.1, size, @settled(numbers.2).runs)
       every index in 0..size { @shows(result.surfaces[first + index], walked, index) }
     }
   }
@@ -139,7 +172,7 @@ pub fn Field.draw(self, count: Size, edit rng: random.Rng, surfaces_per_path: Si
   prove every index, batch in batches {
     size = min(surfaces_per_path, count - index * surfaces_per_path)
     numbers = numbers_for_batch(seed, index, @sites.of_target.size, size)
-    walked = @walk(path_through(@sites, numbers.0), numbers.1, size, @hidden_runs(numbers.2))
+    walked = @walk(path_through(@sites, numbers.0), numbers.1, size, @settled(numbers.2).runs)
     every i, surface in batch { @shows(surface, walked, i) }
   }
 
@@ -194,11 +227,13 @@ pub fn Field.draw_from(self, supplied: [RandomNumbers], seeds: [u64] = []) -> En
 
   claim if succeeds {
     every index, numbers in supplied {
-      hidden = @hidden_runs(seed_at(seeds, index))
+      hidden = @settled(seed_at(seeds, index)).runs
       walked = @walk(path_through(@sites, numbers.order), numbers.normals, 1, hidden)
       @shows(result.surfaces[index], walked, 0)
     }
   }
+
+  claim if seeds.size < supplied.size and not @sites.limits.is_empty() { fails }
 
   target_count = @sites.of_target.size
   if supplied.find_where(numbers => not numbers.suits(target_count)) is some(index) {
@@ -228,7 +263,7 @@ fn Field.draw_batch(self, seed: u64, batch: Size, count: Size) -> List<List<F64>
 
   claim if succeeds {
     numbers = numbers_for_batch(seed, batch, @sites.of_target.size, count)
-    walked = @walk(path_through(@sites, numbers.0), numbers.1, count, @hidden_runs(numbers.2))
+    walked = @walk(path_through(@sites, numbers.0), numbers.1, count, @settled(numbers.2).runs)
     every index, surface in result { @shows(surface, walked, index) }
   }
 
@@ -240,7 +275,7 @@ fn Field.surface_from(self, numbers: RandomNumbers, seeds: [u64] = []) -> List<F
   proved require lists_every_target(numbers.order, @sites.of_target.size)
   claim if succeeds { @sites.are_honored_by(result) }
   claim if succeeds {
-    walked = @walk(path_through(@sites, numbers.order), numbers.normals, 1, @hidden_runs(seeds))
+    walked = @walk(path_through(@sites, numbers.order), numbers.normals, 1, @settled(seeds).runs)
     @shows(result, walked, 0)
   }
 
@@ -262,11 +297,14 @@ fn Field.surfaces_along(
   }
 
   claim if succeeds {
-    walked = @walk(path_through(@sites, order), normals, count, @hidden_runs(seeds))
+    walked = @walk(path_through(@sites, order), normals, count, @settled(seeds).runs)
     every index, surface in result { @shows(surface, walked, index) }
   }
 
-  scores = @walk(path_through(@sites, order), normals, count, @hidden_runs(seeds))
+  hidden = @settled(seeds)
+  if hidden.has_runaway { fail :unstable }
+
+  scores = @walk(path_through(@sites, order), normals, count, hidden.runs)
   if scores.have_run_away() { fail :unstable }
 
   List.filled_by(count, index => @surface_of(scores, index))
@@ -308,32 +346,64 @@ fn Field.value_at(self, site: Size, score: F64) -> F64 {
   if @sites.limit_at(site) is some(limit) and not (value <= limit) { limit } else { value }
 }
 
-// Returns, for each non-detect, its hidden score on the surface of each seed.
-fn Field.hidden_runs(self, seeds: [u64]) -> List<List<F64>> fails Refusal {
-  if @limit_scores.is_empty() { return [] }
+// `runs` has, for each non-detect, its hidden score on each surface.
+type Settled { runs: List<List<F64>>, has_runaway: Bool }
 
-  by_surface = seeds.map(seed => @hidden_scores(seed))
-  List.filled_by(@limit_scores.size, position => by_surface.map(scores => scores[position]))
+// Settles the hidden scores of one surface for each seed.
+fn Field.settled(self, seeds: [u64]) -> Settled {
+  claim result.runs.size == @limit_scores.size
+
+  if @limit_scores.is_empty() { return Settled { runs: [], has_runaway: false } }
+
+  var runs = @limit_scores.map(_ => List<F64>()), has_runaway = false
+  for seed in seeds {
+    var rng = random.stream(seed, hidden_stream)
+    fits = @fits_for_settling(settling_order(@limit_scores, edit rng))
+    hidden = settle(fits, @measured_scores, @limit_scores, edit rng)
+    if have_run_away(hidden, fits, @measured_scores, @limit_scores) { has_runaway = true }
+    for position, score in hidden { runs[position].push(score) }
+  }
+
+  Settled { runs, has_runaway }
 }
 
 // A caller may have made a surface's other numbers from the same seed, so this is a far-off stream.
 const hidden_stream = 1 << 61
 
-fn Field.hidden_scores(self, seed: u64) -> List<F64> fails Refusal {
-  var rng = random.stream(seed, hidden_stream)
-  fits = @fits_for_settling(settling_order(@limit_scores, edit rng))
-  hidden = settle(fits, @measured_scores, @limit_scores, edit rng)
-  if have_run_away(hidden, fits, @measured_scores, @limit_scores) { fail :unstable }
-  hidden
-}
-
 // Fits each non-detect in this order to the measurements and the earlier ones.
 fn Field.fits_for_settling(self, order: [Size]) -> List<Fit> {
-  sites = order.map(position => Size(@measured_scores.size + position))
-  var turns = List.filled(@sites.points.size, Int.max_value()), fits = List<Fit>()
-  turns[..@measured_scores.size].fill(-1)
-  for step, site in sites { turns[site] = step }
+  proved require has_no_repeats(order)
 
+  spec first = @measured_scores.size
+  claim result.size == order.size and every step, fit in result {
+    fit.site == first + order[step]
+      and @is_within_search(fit)
+      and every (neighbor, _) in fit.weights {
+        neighbor < first or any earlier in order[..step] { neighbor == first + earlier }
+      }
+  }
+
+  sites = order.map(position => Size(@measured_scores.size + position))
+  never_known = Int.max_value()
+  var turns = List.filled_by(@sites.points.size, site => if site < @measured_scores.size {
+    -1
+  } else {
+    never_known
+  })
+
+  for step, site in sites {
+    invariant every done, earlier in sites[..step] {
+      earlier < turns.size and turns[earlier] == done
+    }
+
+    invariant every other, turn in turns {
+      other < first or turn == never_known or (0 <= turn < step and sites[turn] == other)
+    }
+
+    turns[site] = step
+  }
+
+  var fits = List<Fit>()
   @fit_all(sites, @finder.schedule(turns), edit fits)
   fits
 }
@@ -344,7 +414,7 @@ const leg_count = 16
 
 // Draws the site of each target on the path in turn.
 fn Field.walk(self, path: [Int], normals: [F64], count: Size, hidden: [List<F64>]) -> Scores {
-  proved require visits_each_site_once(@sites, path)
+  proved require visits_each_site_once(@sites, path) and hidden.size == @limit_scores.size
   claim result.count == count and @has_walked(path, normals, hidden, result)
 
   schedule = @finder.schedule(turns_along(@sites, path))
@@ -430,7 +500,7 @@ spec fn Field.keeps_to_limits(self, fit: Fit, site: Size, schedule: Schedule) ->
 // Sets `fits[i]` for each `sites[i]`. A fit depends on where the neighbors are and not on their
 // values, so this goes region by region. Following the path would miss the cache at every step.
 fn Field.fit_all(self, sites: [Size], schedule: Schedule, edit fits: List<Fit>) {
-  claim fits.size >= sites.size
+  claim fits.size == max((old fits).size, sites.size)
   claim every step, site in sites { @keeps_to_limits(fits[step], site, schedule) }
 
   var by_region = List.filled_by(sites.size, step => step)

@@ -13,9 +13,15 @@ import ./truncated { normal_between }
 // Each round revises every hidden score twice. README.md says what this many rounds leave undone.
 const round_count = 200
 
+pub spec fn has_no_repeats(order: [Size]) -> Bool {
+  every i, position in order { not order[..i].has(position) }
+}
+
 // Returns the non-detects' positions in a random order, but with limits that are far below the mean
 // first. A score that's pressed against its limit would hold back any earlier ones that it follows.
 pub fn settling_order(limits: [F64], edit rng: random.Rng) -> List<Size> {
+  claim has_no_repeats(result)
+
   var order = List<Size>.filled_by(limits.size, position => position)
   rng.shuffle(edit order)
   order.sort_by(position => min(limits[position], -0.5).ceil())

@@ -22,6 +22,7 @@ pub type Sites {
   pub readonly of_target: List<Size>,
 }
   claim @measured_values.size + @limits.size <= @points.size
+  claim every limit in @limits { numbers.is_usable(limit) }
   claim every site in @of_target { site < @points.size }
   claim every site in @measured_values.size + @limits.size..@points.size { @of_target.has(site) }
 
@@ -53,12 +54,21 @@ pub spec fn Sites.is_measured_as(self, index: Int, value: F64) -> Bool {
     and @measured_values[@of_target[index]] == value
 }
 
-// True if the surface has a value for each target, the measured value wherever there is one, and
-// just one value at each site.
+// True if the site has a measurement or a limit, which is at most this.
+spec fn is_at_most(site: Int, most: F64, values: [F64], limits: [F64]) -> Bool {
+  (0 <= site < values.size and values[site] <= most)
+    or (0 <= site - values.size < limits.size and limits[site - values.size] <= most)
+}
+
+// True if the surface has a value for each target, the measured value wherever there is one, no
+// more than any limit, and just one value at each site.
 pub spec fn Sites.are_honored_by(self, surface: [F64]) -> Bool {
   surface.size == @of_target.size
     and every target, site in @of_target {
       if site < @measured_values.size { identical(surface[target], @measured_values[site]) }
+    }
+    and every target, site in @of_target {
+      if @limit_at(site) is some(limit) { surface[target] <= limit }
     }
     and every i, a in @of_target {
       every j, b in @of_target { a != b or identical(surface[i], surface[j]) }
@@ -69,6 +79,14 @@ pub spec fn Sites.are_honored_by(self, surface: [F64]) -> Bool {
 pub spec fn Sites.comes_from(self, site: Int, measurements: [Measurement]) -> Bool {
   0 <= site < @measured_values.size and any each in measurements {
     identical(each.at, @points[site]) and identical(each.value, @measured_values[site])
+  }
+}
+
+// True if the limit at this position, and its site's location, are those of one of the non-detects.
+pub spec fn Sites.limit_comes_from(self, position: Int, non_detects: [NonDetect]) -> Bool {
+  0 <= position < @limits.size and any each in non_detects {
+    identical(each.at, @points[@measured_values.size + position])
+      and identical(each.limit, @limits[position])
   }
 }
 
@@ -110,6 +128,20 @@ pub fn Sites.new(
     every each in measurements {
       any value in result.measured_values { value == each.value }
     }
+  }
+
+  claim if succeeds {
+    every index, target in targets {
+      every each in non_detects {
+        if each.at == target {
+          is_at_most(result.of_target[index], each.limit, result.measured_values, result.limits)
+        }
+      }
+    }
+  }
+
+  claim if succeeds {
+    every position in 0..result.limits.size { result.limit_comes_from(position, non_detects) }
   }
 
   if measurements.find_where(each => not each.is_usable()) is some(index) {
@@ -179,6 +211,12 @@ fn check_limits(
   values: [F64],
   numbering: Numbering,
 ) fails NonDetectRefusal {
+  claim succeeds == every each in non_detects {
+    if numbering.sites.get(key_of(each.at)) is some(site) {
+      site < values.size and not (values[site] > each.limit)
+    }
+  }
+
   for index, non_detect in non_detects {
     if numbering.sites.get(key_of(non_detect.at)) is some(site)
         and values[site] > non_detect.limit {
@@ -192,9 +230,41 @@ fn check_limits(
 // Returns the limit of each new site. A non-detect adds nothing where there's a measurement or a
 // lower limit.
 fn number_non_detects(non_detects: [NonDetect], edit numbering: Numbering) -> List<F64> {
+  proved require non_detects.all(each => each.is_usable())
+
+  spec start = (old numbering).points.size
+  claim numbering.extends(old numbering) and numbering.points.size == start + result.size
+  claim every each in non_detects {
+    (old numbering).sites.has(key_of(each.at))
+      or (numbering.sites.get(key_of(each.at)) is some(site)
+        and start <= site
+        and result[site - start] <= each.limit)
+  }
+
+  claim every position, limit in result {
+    any each in non_detects {
+      identical(each.at, numbering.points[start + position]) and identical(each.limit, limit)
+    }
+  }
+
   lowest = lowest_limits(non_detects)
   var limits = List<F64>()
-  for non_detect in non_detects {
+  for done, non_detect in non_detects {
+    invariant numbering.extends(old numbering) and numbering.points.size == start + limits.size
+    invariant every key, site in numbering.sites {
+      (old numbering).sites.has(key) or (start <= site and lowest.get(key) == limits[site - start])
+    }
+
+    invariant every each in non_detects[..done] {
+      if lowest.get(key_of(each.at)) == each.limit { numbering.sites.has(key_of(each.at)) }
+    }
+
+    invariant every position, limit in limits {
+      any each in non_detects {
+        identical(each.at, numbering.points[start + position]) and identical(each.limit, limit)
+      }
+    }
+
     key = key_of(non_detect.at)
     if lowest.get(key) == non_detect.limit and not numbering.sites.has(key) {
       _ = numbering.site_at(non_detect.at)
@@ -206,14 +276,28 @@ fn number_non_detects(non_detects: [NonDetect], edit numbering: Numbering) -> Li
 }
 
 fn lowest_limits(non_detects: [NonDetect]) -> Map<PointKey, F64> {
+  proved require non_detects.all(each => each.is_usable())
+  claim are_lowest(result, non_detects)
+
   var lowest = Map<PointKey, F64>()
-  for non_detect in non_detects {
+  for done, non_detect in non_detects {
+    invariant are_lowest(lowest, non_detects[..done])
+
     key = key_of(non_detect.at)
     if lowest.get(key) is some(limit) and limit <= non_detect.limit { continue }
     lowest[key] = non_detect.limit
   }
 
   lowest
+}
+
+spec fn are_lowest(lowest: Map<PointKey, F64>, non_detects: [NonDetect]) -> Bool {
+  every each in non_detects {
+    lowest.get(key_of(each.at)) is some(limit) and limit <= each.limit
+  }
+    and every key, limit in lowest {
+      any each in non_detects { key_of(each.at) == key and each.limit == limit }
+    }
 }
 
 // Returns the site of each target.
