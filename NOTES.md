@@ -24,6 +24,7 @@
 - A measurement that repeats another's location and value counts once. Targets at one location get one value, and 0.0 and -0.0 are the same coordinate.
 - A grid's nodes are worked out as on paper, so three steps of 0.1 land on a measurement at 0.3, and three of 1.0 / 3.0 on one at 1. An origin or a step of more than 11 digits is read as a fraction, if it's the float for one whose two parts multiply to at most 1e11. A node that takes more than about 18 digits, or 15 with a fraction, is worked out in floats.
 - Each surface has its own hidden value at each non-detect, whether or not a target lies there. They're all settled before any target is drawn, and lean only on readings within the search limits.
+- Non-detects are fitted in a random order for each surface, except that those with a limit a standard deviation or more below the mean come first, the lowest foremost. Each fit is within the search, but one reading can still affect another through a chain of them, as targets do.
 - Of two non-detects at one location, the lower limit stands, in its own place in the list. If they're equal, the first does. A measurement at or below a limit stands alone. Each location counts once.
 - Measurements, hidden values and drawn values share `max_neighbors`. Among equally near ones, measurements come first, then non-detects and then targets, each as listed.
 - A target with no neighbors is drawn from the whole distribution. With `:normal`, there needn't be any measurements.
