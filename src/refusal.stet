@@ -25,6 +25,7 @@ pub Refusal is Shown {
     usable: LogLine = "from -{max_magnitude} to {max_magnitude}"
     length: LogLine = "from {min_length} to {max_magnitude}"
     ellipsoid: LogLine = "radii {length}, and angles {usable}"
+    seed: LogLine = "and come with a seed if there are non-detects"
     match self {
       :conflicting_measurements(first, second) =>
         "measurements {first} and {second} give different values for one location"
@@ -40,7 +41,8 @@ pub Refusal is Shown {
       :bad_mean => "the mean has to be {usable}"
       :no_measurements => "a distribution like the measurements needs at least one of them"
       :bad_bounds => "the bounds have to hold every measured value, and be {usable}"
-      :bad_random_numbers(index) => "random numbers {index} have to visit each target once, give it a number {usable}, and come with a seed if there are non-detects"
+      :bad_random_numbers(index) =>
+        "random numbers {index} have to visit each target once, give it a number {usable}, {seed}"
       :bad_threshold => "the threshold is NaN"
       :unstable =>
         "a surface ran far out of range: add a nugget, and visit targets in a random order"
