@@ -1,7 +1,7 @@
 # Notes
 
 ## Open questions
-- **With a histogram, should a limit outside the bounds be refused even if it doesn't stand?** Here it is, since the ticket says "each limit". So "below 500" is refused under an upper bound of 100, even beside a lower limit or a measurement at its location.
+None.
 
 ## Rules that must always hold
 1. Wherever I measured, every surface has exactly the value that I measured.
@@ -16,6 +16,8 @@
 10. Where I gave a non-detect, no surface is ever above its limit, not even by a rounding error.
 11. If a measurement contradicts a non-detect, I'm told so, and get no surfaces.
 12. Around non-detects, the surfaces vary as my model says, given everything that I reported.
+13. Cells change only the histogram. Every reading is still honored, and is still a neighbor.
+14. No reading's share depends on the targets, or on the order in which I list the readings.
 
 ## Other rules
 - "One location" means equal coordinates, with no tolerance. A measurement isn't moved to the nearest target.
@@ -28,9 +30,12 @@
 - Of two non-detects at one location, the lower limit stands, in its own place in the list. If they're equal, the first does. A measurement at or below a limit stands alone. Each location counts once.
 - Measurements, hidden values and drawn values share `max_neighbors`. Among equally near ones, measurements come first, then non-detects and then targets, each as listed.
 - A target with no neighbors is drawn from the whole distribution. With `:normal`, there needn't be any measurements.
-- `:like_measurements` starts each measured or non-detect location with the same share, so clustered samples count for more in the histogram. Equal measurements share the score of their middle rank.
-- From the highest limit down, each non-detect hands its share, in equal parts, to the measurements strictly below its limit and the non-detects with a lower limit. Those with nobody to hand to keep their shares, which run in a straight line from the lower bound to their limit. A measured value stands in the middle of its share, and a limit at the lowest share where the lines reach it.
-- A histogram needs a measurement, and each limit has to be above its lower bound and at most its upper.
+- `:like_measurements` starts each measured or non-detect location with the same share, unless it's given a cell size. Then each cell that has a reading starts with the same share, and splits it equally among its locations.
+- Along each axis, the first cell starts a quarter of a cell before the lowest coordinate of any reading. So cells move with the survey, as rule 8 needs. A reading on a face between two cells is in the higher one, and no rounding decides it.
+- From the highest limit down, each non-detect hands its share to the measurements strictly below its limit and the non-detects with a lower limit, in proportion to what they hold. Those with nobody to hand to keep their shares, which run in a straight line from the lower bound to their limit.
+- Equal measurements then pool their shares and split them equally, and all have the score of the pool's middle. A measured value stands in the middle of its share, and a limit at the lowest share where the lines reach it.
+- A histogram needs a measurement, and each limit has to be above its lower bound and at most its upper. That goes even for a limit that doesn't stand.
+- A cell size has to be from 1e-50 to 1e50, and the normal distribution takes none. A second size replaces the first.
 - A gaussian structure treats 1e-4 of its sill as nugget, and the other shapes 1e-9.
 - A surface is `:unstable` if a drawn score is larger than 10 plus three times the largest measured score, hidden score or normal number that the surface's own draws used, ignoring signs. A score counts standard deviations from the mean.
 - It's also `:unstable` if a hidden score is larger than 10 plus three times the largest measured score that settling used, or the lowest limit's distance below the mean if that's more.
@@ -39,3 +44,4 @@
 - Asking for more surfaces from the same seed leaves the earlier ones the same, apart from those on a path that had fewer than `surfaces_per_path`.
 - A caller who brings random numbers to a field with non-detects also brings a seed for each surface, and is refused without one.
 - A program that gives no non-detects still builds, even if it matches every `Refusal` or takes a `RandomNumbers` apart. So neither type has a case or a field for them.
+- A program that gives no cell size still builds too, and gets the same surfaces. So a cell size has its own call and its own type of refusal, and isn't part of `Distribution`.
