@@ -74,7 +74,7 @@ pub type Bell { mean: F64, deviation: F64 }
 
 // Straight lines that join each of `steps` to the next. Those are the lowest possible value, any
 // limit whose non-detects kept their shares, the measured values in order, and the highest possible
-// value. `ranks` says where each stands, in units of the share that a location starts with.
+// value. `ranks` says where each stands, in units of the average location's share.
 pub type Histogram {
   steps: List<F64>,
   ranks: List<F64>,
@@ -89,11 +89,23 @@ fn Histogram.new(values: [F64], limits: [F64], low: F64, high: F64) -> Histogram
     fail :bad_bounds
   }
 
-  (rising_values, rising_limits) = (values.sorted(), limits.sorted())
+  Histogram.with_shares(values, limits, List.filled(values.size + limits.size, 1.0), low, high)
+}
+
+// `starting` has the share that each value starts with, and then each limit. They average 1.
+fn Histogram.with_shares(
+  values: [F64],
+  limits: [F64],
+  starting: [F64],
+  low: F64,
+  high: F64,
+) -> Histogram {
+  rising_values = rising(values, starting[..values.size])
+  rising_limits = rising(limits, starting[values.size..])
   (kept, shares) = hand_down(rising_values, rising_limits)
   var steps: List<F64> = [low], ranks: List<F64> = [0.0], total = kept
   if kept > 0.0 {
-    steps.push(rising_limits[0])
+    steps.push(rising_limits[0].value)
     ranks.push(kept)
   }
 
@@ -109,31 +121,62 @@ fn Histogram.new(values: [F64], limits: [F64], low: F64, high: F64) -> Histogram
     ranks[1..].partition_point(end => end <= F64(rank) - 0.5)
   })
 
-  Histogram { steps: steps + rising_values + [high], ranks, first_measured, step_near }
+  for reading in rising_values { steps.push(reading.value) }
+  Histogram { steps: steps + [high], ranks, first_measured, step_near }
+}
+
+// A measured value or a limit, and the share that it starts with.
+data Reading { value: F64, share: F64 }
+
+// Ties are sorted by share, so that not even a sum's rounding depends on how they were listed.
+fn rising(values: [F64], shares: [F64]) -> List<Reading> {
+  var readings = List.filled_by(values.size, i => Reading { value: values[i], share: shares[i] })
+  readings.sort_by(reading => (reading.value, reading.share))
+  readings
 }
 
 // Kaplan and Meier's rule. From the highest limit down, each non-detect hands its share to the
-// readings below it. Returns what the lowest non-detects keep, and each measured value's share.
-fn hand_down(rising_values: [F64], rising_limits: [F64]) -> (F64, List<F64>) {
-  var shares = List.filled(rising_values.size, 0.0), kept = 0.0
+// readings below it, in proportion to what they hold. Returns what the lowest non-detects keep, and
+// each measured value's share.
+fn hand_down(rising_values: [Reading], rising_limits: [Reading]) -> (F64, List<F64>) {
+  (value_totals, limit_totals) = (running_totals(rising_values), running_totals(rising_limits))
+  var shares = pooled(rising_values), kept = 0.0
 
-  // The readings below the last limit have all been handed the same, so each of them has `held`.
-  var values_left = rising_values.size, limits_left = rising_limits.size, held = 1.0
+  // Each reading below the last limit holds `growth` times the share that it started with.
+  var values_left = rising_values.size, limits_left = rising_limits.size, growth = 1.0
   while limits_left > 0 {
-    limit = rising_limits[limits_left - 1]
-    values_below = rising_values.partition_point(value => value < limit)
-    limits_below = rising_limits.partition_point(other => other < limit)
-    shares[values_below..values_left].fill(held)
+    limit = rising_limits[limits_left - 1].value
+    values_below = rising_values.partition_point(other => other.value < limit)
+    limits_below = rising_limits.partition_point(other => other.value < limit)
+    for edit share in shares[values_below..values_left] { share *= growth }
 
-    handed = held * F64(limits_left - limits_below)
-    takers = values_below + limits_below
-    if takers == 0 { kept = handed } else { held += handed / F64(takers) }
+    handed = growth * (limit_totals[limits_left] - limit_totals[limits_below])
+    started_below = value_totals[values_below] + limit_totals[limits_below]
+    if started_below == 0.0 { kept = handed } else { growth += handed / started_below }
     values_left = values_below
     limits_left = limits_below
   }
 
-  shares[..values_left].fill(held)
+  for edit share in shares[..values_left] { share *= growth }
   (kept, shares)
+}
+
+// Returns the total share of the first n readings, for each n from 0.
+fn running_totals(readings: [Reading]) -> List<F64> {
+  var totals: List<F64> = [0.0]
+  for i, reading in readings { totals.push(totals[i] + reading.share) }
+  totals
+}
+
+// Equal measurements split their shares equally. Non-detects make them all grow by one factor, so
+// pooling them first gives what pooling them afterward would.
+fn pooled(rising_values: [Reading]) -> List<F64> {
+  var shares = List<F64>()
+  for equal in rising_values.chunks_by(reading => reading.value) {
+    shares.grow_by(equal.size, equal.sum(reading => reading.share) / F64(equal.size))
+  }
+
+  shares
 }
 
 fn Histogram.total(self) -> F64 { @ranks[@ranks.size - 1] }

@@ -1,3 +1,5 @@
+import random
+
 fn skewed(values: [F64]) -> Scale { Scale.new(:like_measurements(0.0, 500.0), 1.0, values) }
 
 test "a normal score counts standard deviations from the mean" {
@@ -53,28 +55,31 @@ test "a measurement that equals a limit takes nothing from it, and stands above 
 }
 
 // Returns the (share, value) that the lines join. It hands on one non-detect's share at a time.
-fn plain_corners(values: [F64], limits: [F64]) -> List<(F64, F64)> {
-  start = 1.0 / F64(values.size + limits.size)
-  var measured = values.sorted().map(value => (value, start))
-  var non_detects = limits.sorted().map(limit => (limit, start))
+fn plain_corners(values: [F64], limits: [F64], starting: [F64]) -> List<(F64, F64)> {
+  readings =
+    List.filled_by(starting.size, i => ((values + limits)[i], starting[i] / starting.sum()))
+  var measured = readings[..values.size].sorted(), non_detects = readings[values.size..].sorted()
   var corners: List<(F64, F64)> = [(0.0, 0.0)], total = 0.0
   while non_detects.pop() is some((limit, share)) {
-    takers = (measured + non_detects).count(other => other.0 < limit)
+    takers = (measured + non_detects).filter(other => other.0 < limit)
+    held = takers.sum(taker => taker.1)
     for edit other in measured {
-      if other.0 < limit { other.1 += share / F64(takers) }
+      if other.0 < limit { other.1 += share * other.1 / held }
     }
 
     for edit other in non_detects {
-      if other.0 < limit { other.1 += share / F64(takers) }
+      if other.0 < limit { other.1 += share * other.1 / held }
     }
 
-    if takers == 0 {
+    if takers.is_empty() {
       total += share
       corners = [(0.0, 0.0), (total, limit)]
     }
   }
 
-  for (value, share) in measured {
+  for (value, _) in measured {
+    pool = measured.filter(other => other.0 == value)
+    share = pool.sum(other => other.1) / F64(pool.size)
     corners.push((total + share / 2.0, value))
     total += share
   }
@@ -82,18 +87,12 @@ fn plain_corners(values: [F64], limits: [F64]) -> List<(F64, F64)> {
   corners + [(1.0, 100.0)]
 }
 
-// There are few values, so that they often equal each other, a limit or a bound.
-test "the histogram is what handing on one share at a time gives" (
-  first: u8,
-  others: [u8],
-  bytes: [u8],
-) {
-  values = (others + [first]).map(byte => 12.5 * F64(byte % 9))
-  limits = bytes.map(byte => 6.25 * F64(1 + byte % 16))
-  (histogram, corners) = (censored(values, limits), plain_corners(values, limits))
+fn expect_plain_lines(histogram: Histogram, values: [F64], limits: [F64], starting: [F64]) {
+  corners = plain_corners(values, limits, starting)
 
-  // The plain shares are off by up to 1e-12, and a line can rise by 100 in half a location's share.
-  room = 1e-12 * 200.0 * F64(values.size + limits.size)
+  // The plain shares are off by up to 1e-12, and a line can rise by 100 in half the least share.
+  least = starting.min() else panic("there's a measurement")
+  room = 1e-12 * 200.0 * F64(starting.size) / least
   for i in 1..corners.size {
     ((start, low), (end, high)) = (corners[i - 1], corners[i])
     for along in [0.0, 0.1, 0.5, 0.9, 1.0] {
@@ -112,4 +111,51 @@ test "the histogram is what handing on one share at a time gives" (
     expect histogram.share_below(value)
       .is_near(tied.sum(corner => corner.0) / F64(tied.size), 1e-12)
   }
+}
+
+// There are few values, so that they often equal each other, a limit or a bound.
+fn few_values(bytes: [u8]) -> List<F64> { bytes.map(byte => 12.5 * F64(byte % 9)) }
+fn few_limits(bytes: [u8]) -> List<F64> { bytes.map(byte => 6.25 * F64(1 + byte % 16)) }
+
+test "the histogram is what handing on one share at a time gives" (
+  first: u8,
+  others: [u8],
+  bytes: [u8],
+) {
+  (values, limits) = (few_values(others + [first]), few_limits(bytes))
+  starting = List.filled(values.size + limits.size, 1.0)
+  expect_plain_lines(censored(values, limits), values, limits, starting)
+}
+
+test "so is one whose readings start with unequal shares" (
+  first: u8,
+  others: [u8],
+  bytes: [u8],
+  seed: u32,
+) {
+  var rng = random.new(seed)
+  (values, limits) = (few_values(others + [first]), few_limits(bytes))
+  weights = (values + limits).map(_ => 1.0 / F64(rng.between(1, 50)))
+  starting = weights.map(weight => weight * F64(weights.size) / weights.sum())
+  histogram = Histogram.with_shares(values, limits, starting, 0.0, 100.0)
+  expect_plain_lines(histogram, values, limits, starting)
+}
+
+// Returns where each step stands, in this many parts of the whole.
+fn Histogram.in_parts(self, parts: F64) -> List<F64> {
+  @ranks.map(rank => (parts * rank / @total()).round_to(12))
+}
+
+test "a non-detect hands its share on in proportion to what each reading holds" {
+  starting = [1.25, 1.25, 0.625, 0.625, 1.25]
+  histogram = Histogram.with_shares([3.0, 8.0, 20.0], [1.0, 5.0], starting, 0.0, 100.0)
+  expect histogram.steps == [0.0, 1.0, 3.0, 8.0, 20.0, 100.0]
+  expect histogram.in_parts(48.0) == [0.0, 10.0, 20.0, 36.0, 45.0, 48.0]
+}
+
+test "equal measurements pool their shares, and have the score of the pool's middle" {
+  starting = [3.0, 3.0, 1.0, 1.0, 1.0].map(ninths => 5.0 * ninths / 9.0)
+  histogram = Histogram.with_shares([2.0, 6.0, 6.0, 30.0, 40.0], [], starting, 0.0, 100.0)
+  expect histogram.in_parts(18.0) == [0.0, 3.0, 8.0, 12.0, 15.0, 17.0, 18.0]
+  expect histogram.share_below(6.0).is_near(10.0 / 18.0, 1e-15)
 }
