@@ -1,5 +1,6 @@
 // Draws plausible surfaces that pass through known measurements, by sequential Gaussian simulation.
-// Start with `Field.new` or `Field.with_non_detects`, and then call `draw`.
+// Start with `Field.new` or `Field.with_non_detects`, and then call `draw`. If samples are
+// crowded, call `with_cell_size` in between.
 
 pub module
 
@@ -34,3 +35,4 @@ pub type RandomNumbers = path.RandomNumbers
 pub type Ensemble = ensemble.Ensemble
 pub type Refusal = refusal.Refusal
 pub type NonDetectRefusal = refusal.NonDetectRefusal
+pub type CellSizeRefusal = refusal.CellSizeRefusal

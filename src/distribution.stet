@@ -92,6 +92,11 @@ fn Histogram.new(values: [F64], limits: [F64], low: F64, high: F64) -> Histogram
   Histogram.with_shares(values, limits, List.filled(values.size + limits.size, 1.0), low, high)
 }
 
+// Returns a histogram with the same bounds, whose readings start with these shares.
+pub fn Histogram.reweighted(self, values: [F64], limits: [F64], starting: [F64]) -> Histogram {
+  Histogram.with_shares(values, limits, starting, @steps[0], @steps[@steps.size - 1])
+}
+
 // `starting` has the share that each value starts with, and then each limit. They average 1.
 fn Histogram.with_shares(
   values: [F64],

@@ -2,16 +2,18 @@
 
 import parallel
 import random
+import ./cells { starting_shares }
 import ./distribution { Distribution, Scale }
 import ./ensemble { Ensemble }
 import ./geometry { Point }
 import ./kriging { Kriging }
 import ./neighbors { Finder, Neighbor, Schedule, Search }
+import ./numbers { is_length }
 import ./path {
   RandomNumbers, earlier_turns_are_known, is_known_after, lists_every_target, numbers_for_batch,
   path_through, turns_along, visits_each_site_once,
 }
-import ./refusal { NonDetectRefusal, Refusal }
+import ./refusal { CellSizeRefusal, NonDetectRefusal, Refusal }
 import ./scores { Draw, Fit, Scores }
 import ./settling { has_no_repeats, have_run_away, settle, settling_order }
 import ./sites { Measurement, NonDetect, Sites, are_consistent, are_within_limits }
@@ -127,6 +129,29 @@ pub fn Field.with_non_detects(
   }
 
   finder = Finder.new(sites.points, search)
+  Field.with_scale(sites, variogram, finder, scale)
+}
+
+// Returns the field with a histogram in which crowded readings count for less. Space is divided
+// into cubes of this size, and each cube that has a reading starts with an equal share.
+pub fn Field.with_cell_size(take self, cell_size: F64) -> Field fails CellSizeRefusal {
+  Field { sites, variogram, finder, scale, .. } = take self
+  :histogram(histogram) = scale else fail :cell_size_without_histogram
+  if not is_length(cell_size) { fail :bad_cell_size }
+
+  shares = starting_shares(sites.points[..sites.reading_count()], cell_size)
+  reweighted = histogram.reweighted(sites.measured_values, sites.limits, shares)
+  Field.with_scale(sites, variogram, finder, :histogram(reweighted))
+}
+
+fn Field.with_scale(
+  take sites: Sites,
+  take variogram: Variogram,
+  take finder: Finder,
+  take scale: Scale,
+) -> Field {
+  proved require finder.indexes(sites.points)
+
   measured_scores = sites.measured_values.map(value => scale.score_of(value))
   limit_scores = sites.limits.map(limit => scale.score_of_limit(limit))
   Field { sites, variogram, finder, scale, measured_scores, limit_scores }

@@ -68,3 +68,15 @@ pub NonDetectRefusal is Shown {
     }
   }
 }
+
+// These aren't cases of Refusal either, so that a caller with no cell size needn't match them.
+pub type CellSizeRefusal = bad_cell_size | cell_size_without_histogram
+
+pub CellSizeRefusal is Shown {
+  fn text(self) -> LogLine {
+    match self {
+      :bad_cell_size => "the cell size has to be from {min_length} to {max_magnitude}"
+      :cell_size_without_histogram => "the normal distribution takes no cell size"
+    }
+  }
+}

@@ -11,3 +11,9 @@ test "a refusal names the non-detect at fault" {
   expect "{NonDetectRefusal.bad_non_detect(3)}"
     == "non-detect 3 needs coordinates and a limit from -1e+50 to 1e+50"
 }
+
+test "a refusal says that the cell size is at fault" {
+  expect "{CellSizeRefusal.bad_cell_size}" == "the cell size has to be from 1e-50 to 1e+50"
+  expect "{CellSizeRefusal.cell_size_without_histogram}"
+    == "the normal distribution takes no cell size"
+}

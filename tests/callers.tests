@@ -1,8 +1,10 @@
-// A program that gives no non-detects has to build, and get the surfaces that it always has.
+// A program that gives no non-detects or no cell size has to build, and get the surfaces that it
+// always has.
 
 import random
 import randomfield {
-  Ellipsoid, Field, Grid, Measurement, Point, RandomNumbers, Refusal, Search, Structure, Variogram,
+  Distribution, Ellipsoid, Field, Grid, Measurement, NonDetect, NonDetectRefusal, Point,
+  RandomNumbers, Refusal, Search, Structure, Variogram,
 }
 
 fn readme_field() -> Field fails Refusal {
@@ -40,4 +42,48 @@ test "a caller can take its random numbers apart, and match every refusal" {
   }
 
   panic("too few random numbers were accepted")
+}
+
+fn readme_field_with_non_detects(distribution: Distribution) -> Field
+    fails Refusal | NonDetectRefusal {
+  measurements = [
+    Measurement { at: Point { x: 5.0, y: 5.0 }, value: 42.0 },
+    Measurement { at: Point { x: 12.0, y: 8.0 }, value: 9.0 },
+  ]
+  non_detects = [
+    NonDetect { at: Point { x: 20.0, y: 10.0 }, limit: 5.0 },
+    NonDetect { at: Point { x: 30.0, y: 20.0 }, limit: 5.0 },
+    NonDetect { at: Point { x: 10.0, y: 25.0 }, limit: 2.0 },
+  ]
+  range = Ellipsoid.sphere(20.0)
+  variogram = Variogram { structures: [Structure { shape: :spherical, sill: 1.0, range }] }
+  search = Search { within: range }
+  Field.with_non_detects(measurements, non_detects, grid.points(), distribution, variogram, search)
+}
+
+test "README.md's second example prints 0 and 26" {
+  var rng = random.new(1)
+  field = readme_field_with_non_detects(:like_measurements(0.0, 100.0))
+  counts = field.draw(100, edit rng).exceedance_counts(5.0)
+  expect counts[grid.index(20, 10)] == 0 and counts[grid.index(17, 9)] == 26
+}
+
+// This stops building if either type gains a case, or a case gains a number.
+test "a caller can match every distribution, and every refusal of a non-detect" {
+  distribution: Distribution = :like_measurements(2.0, 100.0)
+  expect match distribution {
+    :like_measurements(low, high) => low < high
+    :normal(_) => false
+  }
+
+  _ = readme_field_with_non_detects(distribution) catch NonDetectRefusal(refusal) {
+    expect match refusal {
+      :limit_out_of_bounds(index) => index == 2
+      :bad_non_detect(_) | :measurement_above_limit(_, _) => false
+    }
+
+    return
+  }
+
+  panic("a limit at the lower bound was accepted")
 }

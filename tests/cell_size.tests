@@ -1,0 +1,96 @@
+// Small surveys with a cell size, whose figures are known.
+
+import randomfield { Distribution, Field, Measurement, NonDetect, Point, RandomNumbers }
+import ./helpers { below, reading, share_over, simple, values_by_target, within }
+
+fn survey(
+  readings: [Measurement],
+  non_detects: [NonDetect] = [],
+  x: F64 = 10_000.0,
+  distribution: Distribution = :like_measurements(0.0, 100.0),
+) -> Field {
+  (targets, variogram) = ([Point { x }], simple(:spherical, 1.0, 10.0))
+  Field.with_non_detects(readings, non_detects, targets, distribution, variogram, within(10.0))
+}
+
+// Returns the target's values for normal numbers of -0.5, 0.5 and 1.
+fn drawn(field: Field) -> List<F64> {
+  supplied = [-0.5, 0.5, 1.0].map(normal => RandomNumbers { order: [0], normals: [normal] })
+  field.draw_from(supplied, [1, 2, 3]).surfaces.map(surface => surface[0])
+}
+
+fn rounded(field: Field) -> List<F64> { drawn(field).map(value => value.round_to(4)) }
+
+// The last three share a cell of 50.
+fn crowded() -> List<Measurement> {
+  [
+    reading(0.0, 2.0),
+    reading(110.0, 6.0),
+    reading(210.0, 20.0),
+    reading(211.0, 30.0),
+    reading(212.0, 40.0),
+  ]
+}
+
+const with_cells: List<F64> = [3.7025, 18.0621, 30.721]
+const without_cells: List<F64> = [6.5976, 29.5731, 37.0672]
+
+test "readings that share a cell count for less, but are still neighbors and still honored" {
+  expect rounded(survey(crowded()).with_cell_size(50.0)) == with_cells
+  expect rounded(survey(crowded(), x: 214.0).with_cell_size(50.0)) == [26.9424, 39.4815, 68.7048]
+  expect drawn(survey(crowded(), x: 211.0).with_cell_size(50.0)) == [30.0, 30.0, 30.0]
+}
+
+test "cells change nothing if each reading is alone, or if they're all together" {
+  field = survey(crowded())
+  expect rounded(field) == without_cells
+  expect drawn(field.with_cell_size(each(1e-50, 0.25, 1e6, 1e50))) == drawn(field)
+}
+
+test "a second cell size replaces the first" {
+  expect rounded(survey(crowded()).with_cell_size(50.0).with_cell_size(0.25)) == without_cells
+}
+
+test "cells are cubes" {
+  (apart, expected) = each((1.0, with_cells), (110.0, without_cells))
+  var readings = crowded()
+  readings[3].at = Point { x: 210.0, y: apart }
+  readings[4].at = Point { x: 210.0, z: apart }
+  expect rounded(survey(readings).with_cell_size(50.0)) == expected
+}
+
+fn censored(x: F64) -> Field {
+  readings = [reading(0.0, 3.0), reading(110.0, 8.0), reading(210.0, 20.0)]
+  survey(readings, [below(211.0, 1.0), below(310.0, 5.0)], x).with_cell_size(50.0)
+}
+
+test "non-detects share cells too, and hand their shares on in proportion" {
+  expect rounded(censored(10_000.0)) == [1.962, 7.1219, 13.8461]
+}
+
+test "a hidden value follows the cells' histogram below its limit" {
+  values = values_by_target(censored(310.0), 20_000)[0]
+  expect share_over(values, 1.0).is_near(0.621, 0.015)
+  expect share_over(values, 3.0).is_near(0.242, 0.015)
+  expect share_over(values, 5.0) == 0.0
+}
+
+test "equal measurements pool their shares, whichever was listed first" {
+  var readings = crowded()
+  readings[2].value = 6.0
+  if each(false, true) { readings.reverse() }
+  expect rounded(survey(readings).with_cell_size(50.0)) == [4.0429, 9.5706, 30.721]
+}
+
+test "each location counts once in its cell" {
+  field = survey(crowded() + [reading(211.0, 30.0)], [below(110.0, 50.0)])
+  expect rounded(field.with_cell_size(50.0)) == with_cells
+}
+
+test "a cell size is refused if it's out of range, or comes with the normal distribution" {
+  bad = each(0.0, -50.0, 1e51, F64.nan(), F64.infinity(), 1e-50.nextafter(0.0))
+  expect survey(crowded()).with_cell_size(bad) fails :bad_cell_size
+
+  normal = survey(crowded(), distribution: :normal(0.0))
+  expect normal.with_cell_size(each(50.0, bad)) fails :cell_size_without_histogram
+}
