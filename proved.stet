@@ -160,3 +160,67 @@ pub fn a_measurement_above_a_limit_is_refused(
 
   Field.with_non_detects(measurements, non_detects, targets, distribution, variogram, search)
 }
+
+pub fn surfaces_with_a_cell_size_honor_every_reading(
+  measurements: [Measurement],
+  non_detects: [NonDetect],
+  targets: [Point],
+  distribution: Distribution,
+  variogram: Variogram,
+  search: Search,
+  cell_size: F64,
+  count: Size,
+  edit rng: random.Rng,
+  surfaces_per_path: Size,
+) -> Ensemble {
+  require surfaces_per_path >= 1
+  claim if succeeds {
+    result.surfaces.size == count
+      and every surface in result.surfaces { honors(surface, targets, measurements, non_detects) }
+  }
+
+  Field.with_non_detects(measurements, non_detects, targets, distribution, variogram, search)
+    .with_cell_size(cell_size)
+    .draw(count, edit rng, surfaces_per_path)
+}
+
+pub fn so_do_those_from_supplied_numbers(
+  measurements: [Measurement],
+  non_detects: [NonDetect],
+  targets: [Point],
+  distribution: Distribution,
+  variogram: Variogram,
+  search: Search,
+  cell_size: F64,
+  supplied: [RandomNumbers],
+  seeds: [u64],
+) -> Ensemble {
+  claim if succeeds {
+    result.surfaces.size == supplied.size
+      and every surface in result.surfaces { honors(surface, targets, measurements, non_detects) }
+  }
+
+  Field.with_non_detects(measurements, non_detects, targets, distribution, variogram, search)
+    .with_cell_size(cell_size)
+    .draw_from(supplied, seeds)
+}
+
+// The result says whether the cell size was accepted. This fails if the other inputs are refused.
+pub fn a_cell_size_is_accepted_just_if_it_is_in_range_and_for_a_histogram(
+  measurements: [Measurement],
+  non_detects: [NonDetect],
+  targets: [Point],
+  distribution: Distribution,
+  variogram: Variogram,
+  search: Search,
+  cell_size: F64,
+) -> Bool {
+  claim if succeeds {
+    result == (distribution is :like_measurements(_, _) and 1e-50 <= cell_size <= 1e50)
+  }
+
+  field =
+    Field.with_non_detects(measurements, non_detects, targets, distribution, variogram, search)
+  _ = field.with_cell_size(cell_size) catch _ { return false }
+  true
+}

@@ -135,6 +135,16 @@ pub fn Field.with_non_detects(
 // Returns the field with a histogram in which crowded readings count for less. Space is divided
 // into cubes of this size, and each cube that has a reading starts with an equal share.
 pub fn Field.with_cell_size(take self, cell_size: F64) -> Field fails CellSizeRefusal {
+  claim succeeds == ((old self).has_histogram() and is_length(cell_size))
+
+  // Only the histogram changes, along with the scores that come from it.
+  claim if succeeds {
+    identical(result.sites, old @sites)
+      and identical(result.finder, old @finder)
+      and identical(result.variogram, old @variogram)
+      and result.has_histogram()
+  }
+
   Field { sites, variogram, finder, scale, .. } = take self
   :histogram(histogram) = scale else fail :cell_size_without_histogram
   if not is_length(cell_size) { fail :bad_cell_size }
@@ -143,6 +153,8 @@ pub fn Field.with_cell_size(take self, cell_size: F64) -> Field fails CellSizeRe
   reweighted = histogram.reweighted(sites.measured_values, sites.limits, shares)
   Field.with_scale(sites, variogram, finder, :histogram(reweighted))
 }
+
+internal spec fn Field.has_histogram(self) -> Bool { @scale is :histogram(_) }
 
 fn Field.with_scale(
   take sites: Sites,
