@@ -11,6 +11,13 @@ const search = Search { within: range }
 const truth_count = 8
 
 fn main() {
+  check_survey(288)
+
+  // This leaves one measurement that's just below the limit.
+  check_survey(287)
+}
+
+fn check_survey(non_detect_count: Size) {
   var rng = random.new(1), over_limit = 0.0, over_top_tenth = 0.0
   points = grid.points()
   truths = Field.new([], points, :normal(0.0), variogram, search).draw(truth_count, edit rng)
@@ -20,10 +27,10 @@ fn main() {
     limit = (readings[287].value + readings[288].value) / 2.0
     top_tenth = (readings[323].value + readings[324].value) / 2.0
 
-    non_detects = readings[..288].map(reading => NonDetect { at: reading.at, limit })
+    non_detects = readings[..non_detect_count].map(reading => NonDetect { at: reading.at, limit })
     highest = 2.0 * readings[359].value
     values = Field.with_non_detects(
-      readings[288..],
+      readings[non_detect_count..],
       non_detects,
       points,
       :like_measurements(0.0, highest),

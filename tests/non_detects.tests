@@ -80,6 +80,45 @@ test "a hidden value follows the histogram below its limit" {
   expect share_over(values, 5.0) == 0.0
 }
 
+// Has 79 non-detects with a limit of 5, `hot_count` measurements over that, and one more at -50.
+fn mostly_non_detects(hot_count: Size, one_more: F64, target: Point) -> Field {
+  hot = List.filled_by(hot_count, i => reading(50.0 * F64(i), 10.0 + 4.0 * F64(i)))
+  Field.with_non_detects(
+    hot + [reading(-50.0, one_more)],
+    List.filled_by(79, i => NonDetect { at: Point { x: 50.0 * F64(i), y: 50.0 }, limit: 5.0 }),
+    [target],
+    :like_measurements(0.0, 100.0),
+    simple(:spherical, 1.0, 10.0),
+    within(10.0),
+  )
+}
+
+// With no non-detect in reach, a lone target's value rises with its normal number alone. Finding
+// where it passes the threshold is quicker and more exact than settling thousands of surfaces.
+fn odds_over(field: Field, threshold: F64) -> F64 {
+  var low = -5.0, high = 5.0
+  for _ in 0..20 {
+    middle = (low + high) / 2.0
+    ensemble = field.draw_from([RandomNumbers { order: [0], normals: [middle] }], [1])
+    if ensemble.surfaces[0][0] > threshold { high = middle } else { low = middle }
+  }
+
+  (high / 2.0.sqrt()).erfc() / 2.0
+}
+
+const far_off = Point { x: 0.0, y: 1000.0 }
+
+test "a measurement just below a limit gives about the odds that one at the limit does" {
+  (value, over_ten) = each((4.99, 0.375), (5.0, 0.381))
+  expect odds_over(mostly_non_detects(20, value, far_off), 5.0).round_to(3) == 0.205
+  expect odds_over(mostly_non_detects(20, value, far_off), 7.0).round_to(3) == 0.201
+  expect odds_over(mostly_non_detects(20, value, Point { x: -49.0 }), 10.0).round_to(3) == over_ten
+}
+
+test "if every reading is below a limit, values are seldom over it" {
+  expect 0.004 <= odds_over(mostly_non_detects(0, 4.99, far_off), 5.0) <= 0.009
+}
+
 test "a histogram needs a measurement, and bounds that hold every limit" {
   outside = below(each(500.0, 400.0, 0.0), 101.0)
   expect skewed([outside], 0.0) fails :limit_out_of_bounds(2)
