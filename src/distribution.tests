@@ -127,6 +127,11 @@ test "the histogram is what handing on one share at a time gives" (
   expect_plain_lines(censored(values, limits), values, limits, starting)
 }
 
+fn any_shares(count: Size, edit rng: random.Rng) -> List<F64> {
+  weights = List.filled_by(count, _ => 1.0 / F64(rng.between(1, 50)))
+  weights.map(weight => weight * F64(count) / weights.sum())
+}
+
 test "so is one whose readings start with unequal shares" (
   first: u8,
   others: [u8],
@@ -135,10 +140,40 @@ test "so is one whose readings start with unequal shares" (
 ) {
   var rng = random.new(seed)
   (values, limits) = (few_values(others + [first]), few_limits(bytes))
-  weights = (values + limits).map(_ => 1.0 / F64(rng.between(1, 50)))
-  starting = weights.map(weight => weight * F64(weights.size) / weights.sum())
+  starting = any_shares(values.size + limits.size, edit rng)
   histogram = Histogram.with_shares(values, limits, starting, 0.0, 100.0)
   expect_plain_lines(histogram, values, limits, starting)
+}
+
+// Some of these are a rounding apart, and others so far apart that their ratio is 0 in floats.
+const odd_numbers = [
+  -1e50, -1e49, -1.0, 0.0, 5e-324, 1e-300, 1e-270, 1.0, 4.99, 5.0, 5.000000000000001, 1e49, 1e50,
+]
+
+test "whatever else was measured, non-detects' shares lie at or below their limits" (seed: u32) {
+  var rng = random.new(seed)
+  first = rng.below(odd_numbers.size - 1)
+  choices = odd_numbers[first..=rng.between(first + 1, odd_numbers.size - 1)]
+  values = List.filled_by(rng.between(1, 5), _ => choices[rng.below(choices.size)])
+  limits = List.filled_by(rng.between(1, 30), _ => choices[1 + rng.below(choices.size - 1)])
+  starting = any_shares(values.size + limits.size, edit rng)
+  (low, high) = (choices[0], choices[choices.size - 1])
+  histogram = Histogram.with_shares(values, limits, starting, low, high)
+
+  for limit in limits {
+    var owed = 0.0
+    for i, other in limits {
+      if other <= limit { owed += starting[values.size + i] / starting.sum() }
+    }
+
+    // This leaves room for the sum's rounding.
+    owed -= 1e-14
+    expect low <= histogram.quantile(owed) <= limit
+    expect owed <= histogram.share_reaching(limit) <= 1.0
+  }
+
+  expect histogram.ranks.is_sorted()
+  expect histogram.quantile(0.0) == low and low <= histogram.quantile(1.0) <= high
 }
 
 // Returns where each step stands, in this many parts of the whole.
