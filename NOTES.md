@@ -18,6 +18,7 @@ None.
 12. Around non-detects, the surfaces vary as my model says, given everything that I reported.
 13. Cells change only the histogram. Every reading is still honored, and is still a neighbor.
 14. No reading's share depends on the targets, or on the order in which I list the readings.
+15. A non-detect's share of the histogram lies wholly at or below its limit, whatever else I measured.
 
 ## Other rules
 - "One location" means equal coordinates, with no tolerance. A measurement isn't moved to the nearest target.
@@ -32,8 +33,8 @@ None.
 - A target with no neighbors is drawn from the whole distribution. With `:normal`, there needn't be any measurements.
 - `:like_measurements` starts each measured or non-detect location with the same share, unless it's given a cell size. Then each cell that has a reading starts with the same share, and splits it equally among its locations.
 - Along each axis, the first cell starts a quarter of a cell before the lowest coordinate of any reading. So cells move with the survey, as rule 8 needs. A reading on a face between two cells is in the higher one, and no rounding decides it.
-- From the highest limit down, each non-detect hands its share to the measurements strictly below its limit and the non-detects with a lower limit, in proportion to what they hold. Those with nobody to hand to keep their shares, which run in a straight line from the lower bound to their limit.
-- Equal measurements then pool their shares and split them equally, and all have the score of the pool's middle. A measured value stands in the middle of its share, and a limit at the lowest share where the lines reach it.
+- The histogram's lines are first drawn for the measurements alone. Equal ones pool their starting shares and split them equally, and each stands in the middle of its own.
+- Then, from the lowest limit up, each non-detect adds its starting share to the part that's below its limit, in proportion to what's already there. A measurement's score comes from where it then stands, and equal ones share the score of their middle. A limit stands at the lowest share where the lines reach it.
 - A histogram needs a measurement, and each limit has to be above its lower bound and at most its upper. That goes even for a limit that doesn't stand.
 - A cell size has to be from 1e-50 to 1e50, and the normal distribution takes none. A second size replaces the first.
 - A gaussian structure treats 1e-4 of its sill as nugget, and the other shapes 1e-9.

@@ -21,6 +21,21 @@ internal spec fn Distribution.suits(self, measured_values: [F64]) -> Bool {
   }
 }
 
+internal fn Distribution.validate(self, measured_values: [F64]) fails Refusal {
+  claim succeeds == @suits(measured_values)
+
+  match self {
+    :normal(mean) => if not numbers.is_usable(mean) { fail :bad_mean }
+    :like_measurements(low, high) => {
+      if measured_values.is_empty() { fail :no_measurements }
+      holds_every_value = measured_values.all(value => low <= value <= high)
+      if not (holds_every_value and numbers.is_usable(low) and numbers.is_usable(high)) {
+        fail :bad_bounds
+      }
+    }
+  }
+}
+
 // A histogram has no values below a limit at its lower bound, and its lines never reach one that's
 // over its upper bound.
 internal fn Distribution.allows_limit(self, limit: F64) -> Bool {
@@ -37,14 +52,12 @@ pub fn Scale.new(
   variance: F64,
   measured_values: [F64],
   limits: [F64] = [],
-) -> Scale fails Refusal {
-  claim succeeds == distribution.suits(measured_values)
+) -> Scale {
+  proved require distribution.suits(measured_values)
+  proved require every limit in limits { distribution.allows_limit(limit) }
 
   match distribution {
-    :normal(mean) => {
-      if not numbers.is_usable(mean) { fail :bad_mean }
-      :bell(Bell { mean, deviation: variance.sqrt() })
-    }
+    :normal(mean) => :bell(Bell { mean, deviation: variance.sqrt() })
     :like_measurements(low, high) => :histogram(Histogram.new(measured_values, limits, low, high))
   }
 }
@@ -72,23 +85,16 @@ pub fn Scale.value_of(self, score: F64) -> F64 {
 
 pub type Bell { mean: F64, deviation: F64 }
 
-// Straight lines that join each of `steps` to the next. Those are the lowest possible value, any
-// limit whose non-detects kept their shares, the measured values in order, and the highest possible
-// value. `ranks` says where each stands, in units of the average location's share.
+// Straight lines that join each of `steps` to the next. Those are the bounds, and between them the
+// measured values and the limits in order. `ranks` says where each stands, in units of the average
+// location's share.
 pub type Histogram {
   steps: List<F64>,
   ranks: List<F64>,
-  first_measured: Size,
   step_near: List<Size>,  // For each whole rank, the line that's half a rank before it.
 } where steps.size >= 3 and ranks.size == steps.size
 
-fn Histogram.new(values: [F64], limits: [F64], low: F64, high: F64) -> Histogram fails Refusal {
-  if values.is_empty() { fail :no_measurements }
-  holds_every_value = values.all(value => low <= value <= high)
-  if not (holds_every_value and numbers.is_usable(low) and numbers.is_usable(high)) {
-    fail :bad_bounds
-  }
-
+fn Histogram.new(values: [F64], limits: [F64], low: F64, high: F64) -> Histogram {
   Histogram.with_shares(values, limits, List.filled(values.size + limits.size, 1.0), low, high)
 }
 
@@ -105,29 +111,14 @@ fn Histogram.with_shares(
   low: F64,
   high: F64,
 ) -> Histogram {
-  rising_values = rising(values, starting[..values.size])
-  rising_limits = rising(limits, starting[values.size..])
-  (kept, shares) = hand_down(rising_values, rising_limits)
-  var steps: List<F64> = [low], ranks: List<F64> = [0.0], total = kept
-  if kept > 0.0 {
-    steps.push(rising_limits[0].value)
-    ranks.push(kept)
-  }
-
-  // Each measured value stands in the middle of its share.
-  first_measured = steps.size
-  for share in shares {
-    ranks.push(total + share / 2.0)
-    total += share
-  }
-
-  ranks.push(total)
+  measured = corners_for(rising(values, starting[..values.size]), low, high)
+  corners = bent_at_limits(measured, rising(limits, starting[values.size..]))
+  ranks = corners.map(corner => corner.rank)
   step_near = List<Size>.filled_by(values.size + limits.size + 1, rank => {
     ranks[1..].partition_point(end => end <= F64(rank) - 0.5)
   })
 
-  for reading in rising_values { steps.push(reading.value) }
-  Histogram { steps: steps + [high], ranks, first_measured, step_near }
+  Histogram { steps: corners.map(corner => corner.value), ranks, step_near }
 }
 
 // A measured value or a limit, and the share that it starts with.
@@ -140,30 +131,60 @@ fn rising(values: [F64], shares: [F64]) -> List<Reading> {
   readings
 }
 
-// Kaplan and Meier's rule. From the highest limit down, each non-detect hands its share to the
-// readings below it, in proportion to what they hold. Returns what the lowest non-detects keep, and
-// each measured value's share.
-fn hand_down(rising_values: [Reading], rising_limits: [Reading]) -> (F64, List<F64>) {
-  (value_totals, limit_totals) = (running_totals(rising_values), running_totals(rising_limits))
-  var shares = pooled(rising_values), kept = 0.0
+// A point that the lines join.
+data Corner { value: F64, rank: F64 }
 
-  // Each reading below the last limit holds `growth` times the share that it started with.
-  var values_left = rising_values.size, limits_left = rising_limits.size, growth = 1.0
-  while limits_left > 0 {
-    limit = rising_limits[limits_left - 1].value
-    values_below = rising_values.partition_point(other => other.value < limit)
-    limits_below = rising_limits.partition_point(other => other.value < limit)
-    for edit share in shares[values_below..values_left] { share *= growth }
-
-    handed = growth * (limit_totals[limits_left] - limit_totals[limits_below])
-    started_below = value_totals[values_below] + limit_totals[limits_below]
-    if started_below == 0.0 { kept = handed } else { growth += handed / started_below }
-    values_left = values_below
-    limits_left = limits_below
+// The lines for the measurements alone, in which each stands in the middle of its share.
+fn corners_for(rising_values: [Reading], low: F64, high: F64) -> List<Corner> {
+  var corners: List<Corner> = [Corner { value: low, rank: 0.0 }], total = 0.0
+  for i, share in pooled(rising_values) {
+    corners.push(Corner { value: rising_values[i].value, rank: total + share / 2.0 })
+    total += share
   }
 
-  for edit share in shares[..values_left] { share *= growth }
-  (kept, shares)
+  corners + [Corner { value: high, rank: total }]
+}
+
+// From the lowest limit up, each non-detect adds its share to the part that's below its limit, in
+// proportion to what's there. So a corner is moved along by the shares of the limits up to it, and
+// then stretched by each higher one. Going from the top down gathers those stretches in one pass.
+fn bent_at_limits(measured: [Corner], rising_limits: [Reading]) -> List<Corner> {
+  added = running_totals(rising_limits)
+  var corners = List<Corner>(), left = measured.size
+
+  // The part below the last limit is stretched from the first of these widths to the second. Their
+  // ratio can be too large for a float, but a rank's ratio to the first is at most 1.
+  var width = 1.0, stretched = 1.0
+  for i, limit in reverse rising_limits {
+    while measured[left - 1].value >= limit.value {
+      left -= 1
+      Corner { value, rank } = measured[left]
+      corners.push(Corner { value, rank: (rank + added[i + 1]) / width * stretched })
+    }
+
+    reached = rank_between(measured[left - 1], measured[left], limit.value)
+    stretched = (reached + added[i + 1]) / width * stretched
+    width = reached + added[i]
+    if limit.value < corners[corners.size - 1].value {
+      corners.push(Corner { value: limit.value, rank: stretched })
+    }
+  }
+
+  // The lower bound stays where it is. If no measurement is left, `width` may have rounded to 0.
+  for corner in reverse measured[1..left] {
+    corners.push(Corner { ..corner, rank: corner.rank / width * stretched })
+  }
+
+  corners.push(measured[0])
+  corners.reverse()
+  corners
+}
+
+fn rank_between(start: Corner, end: Corner, value: F64) -> F64 {
+  along = (value - start.value) / (end.value - start.value)
+
+  // Rounding could otherwise carry the rank just past the line's end.
+  min(start.rank + (end.rank - start.rank) * along, end.rank)
 }
 
 // Returns the total share of the first n readings, for each n from 0.
@@ -173,8 +194,7 @@ fn running_totals(readings: [Reading]) -> List<F64> {
   totals
 }
 
-// Equal measurements split their shares equally. Non-detects make them all grow by one factor, so
-// pooling them first gives what pooling them afterward would.
+// Equal measurements split their shares equally.
 fn pooled(rising_values: [Reading]) -> List<F64> {
   var shares = List<F64>()
   for equal in rising_values.chunks_by(reading => reading.value) {
@@ -188,17 +208,15 @@ fn Histogram.total(self) -> F64 { @ranks[@ranks.size - 1] }
 
 // Equal values count as half below, so that ties share a score whatever order they were given in.
 fn Histogram.share_below(self, measured_value: F64) -> F64 {
-  values = @steps[@first_measured..@steps.size - 1]
-  first = @first_measured + values.partition_point(value => value < measured_value)
-  last = @first_measured + values.partition_point(value => value <= measured_value) - 1
+  values = @steps[1..@steps.size - 1]
+  first = 1 + values.partition_point(value => value < measured_value)
+  last = values.partition_point(value => value <= measured_value)
   (@ranks[first] + @ranks[last]) / (2.0 * @total())
 }
 
-// Returns the lowest share at which the lines reach a limit that's within the bounds.
+// Returns the lowest share at which the lines reach one of the histogram's limits.
 fn Histogram.share_reaching(self, limit: F64) -> F64 {
-  step = @steps.partition_point(value => value < limit) - 1
-  along = (limit - @steps[step]) / (@steps[step + 1] - @steps[step])
-  (@ranks[step] + (@ranks[step + 1] - @ranks[step]) * along) / @total()
+  @ranks[@steps.partition_point(value => value < limit)] / @total()
 }
 
 // This runs for every value that's drawn, so it looks its line up rather than search for it.
@@ -209,6 +227,9 @@ fn Histogram.quantile(self, share: F64) -> F64 {
   while @ranks[step + 1] <= rank and step + 2 < @ranks.size { step += 1 }
   (start, end) = (@ranks[step], @ranks[step + 1])
   (low, high) = (@steps[step], @steps[step + 1])
+
+  // Rounding can leave no share between the highest limit and the upper bound.
+  if start == end { return high }
 
   // Rounding could otherwise carry the value just past the highest possible one.
   min(low + (high - low) * (rank - start) / (end - start), high)

@@ -34,49 +34,44 @@ test "values rise with scores, within the bounds" (first: u8, others: [u8], a: i
 }
 
 test "a histogram needs measurements, and bounds that hold them" {
-  expect skewed([]) fails :no_measurements
-  expect skewed([1.0, each(-0.1, 501.0)]) fails :bad_bounds
-  expect Scale.new(:like_measurements(0.0, F64.infinity()), 1.0, [1.0]) fails :bad_bounds
+  bounded: Distribution = :like_measurements(0.0, 500.0)
+  expect bounded.validate([]) fails :no_measurements
+  expect bounded.validate([1.0, each(-0.1, 501.0)]) fails :bad_bounds
+  expect Distribution.like_measurements(0.0, F64.infinity()).validate([1.0]) fails :bad_bounds
 }
 
 fn censored(values: [F64], limits: [F64]) -> Histogram { Histogram.new(values, limits, 0.0, 100.0) }
 
-test "non-detects hand their shares down, and the lowest keep theirs" {
+test "the lines bend at each limit" {
   histogram = censored([20.0, 3.0, 8.0], [1.0, 5.0])
-  expect histogram.steps == [0.0, 1.0, 3.0, 8.0, 20.0, 100.0]
-  expect histogram.ranks.map(rank => rank / histogram.total()) == [0.0, 0.3, 0.45, 0.7, 0.9, 1.0]
-  expect histogram.share_reaching(1.0) == 0.3 and histogram.share_reaching(5.0) == 0.55
-  expect histogram.share_reaching(100.0) == 1.0
+  expect histogram.steps == [0.0, 1.0, 3.0, 5.0, 8.0, 20.0, 100.0]
+  expect histogram.in_parts(570.0) == [0.0, 203.0, 261.0, 330.6, 399.0, 513.0, 570.0]
+  expect histogram.share_reaching(1.0) == 203.0 / 570.0 and histogram.share_reaching(5.0) == 0.58
+  expect censored([20.0, 3.0, 8.0], [1.0, 100.0]).share_reaching(100.0) == 1.0
 }
 
-test "a measurement that equals a limit takes nothing from it, and stands above it" {
+test "a limit keeps its share even if the part below it rounds to nothing" {
+  histogram = Histogram.new([1e49], [1e-300], 0.0, 1e50)
+  expect histogram.steps == [0.0, 1e-300, 1e49, 1e50]
+  expect histogram.in_parts(4.0) == [0.0, 2.0, 3.0, 4.0]
+}
+
+test "the lines reach the upper bound even if the part above a limit rounds to nothing" {
+  histogram = Histogram.new([-1e49], [1.0], -1e50, 2.0)
+  expect histogram.share_reaching(1.0) == 1.0 and histogram.quantile(1.0) == 2.0
+}
+
+test "a limit stands at the first of the measurements that equal it" {
   histogram = censored([5.0, 5.0], [5.0, 5.0])
-  expect histogram.share_reaching(5.0) == 0.5 and histogram.share_below(5.0) == 0.75
+  expect histogram.share_reaching(5.0) == 0.625 and histogram.share_below(5.0) == 0.75
 }
 
-// Returns the (share, value) that the lines join. It hands on one non-detect's share at a time.
+// Returns the (share, value) that the lines join. It adds one non-detect's share at a time.
 fn plain_corners(values: [F64], limits: [F64], starting: [F64]) -> List<(F64, F64)> {
   readings =
     List.filled_by(starting.size, i => ((values + limits)[i], starting[i] / starting.sum()))
-  var measured = readings[..values.size].sorted(), non_detects = readings[values.size..].sorted()
+  measured = readings[..values.size].sorted()
   var corners: List<(F64, F64)> = [(0.0, 0.0)], total = 0.0
-  while non_detects.pop() is some((limit, share)) {
-    takers = (measured + non_detects).filter(other => other.0 < limit)
-    held = takers.sum(taker => taker.1)
-    for edit other in measured {
-      if other.0 < limit { other.1 += share * other.1 / held }
-    }
-
-    for edit other in non_detects {
-      if other.0 < limit { other.1 += share * other.1 / held }
-    }
-
-    if takers.is_empty() {
-      total += share
-      corners = [(0.0, 0.0), (total, limit)]
-    }
-  }
-
   for (value, _) in measured {
     pool = measured.filter(other => other.0 == value)
     share = pool.sum(other => other.1) / F64(pool.size)
@@ -84,7 +79,16 @@ fn plain_corners(values: [F64], limits: [F64], starting: [F64]) -> List<(F64, F6
     total += share
   }
 
-  corners + [(1.0, 100.0)]
+  corners.push((total, 100.0))
+  for (limit, share) in readings[values.size..].sorted() {
+    at = corners.count(corner => corner.1 < limit)
+    ((start, low), (end, high)) = (corners[at - 1], corners[at])
+    held = start + (end - start) * (limit - low) / (high - low)
+    if limit < high { corners.insert(at, (held, limit)) }
+    for edit corner in corners { corner.0 += share * min(corner.0 / held, 1.0) }
+  }
+
+  corners
 }
 
 fn expect_plain_lines(histogram: Histogram, values: [F64], limits: [F64], starting: [F64]) {
@@ -107,7 +111,7 @@ fn expect_plain_lines(histogram: Histogram, values: [F64], limits: [F64], starti
   }
 
   for value in values {
-    tied = corners[..corners.size - 1].last_items(values.size).filter(corner => corner.1 == value)
+    tied = corners[1..corners.size - 1].filter(corner => corner.1 == value)
     expect histogram.share_below(value)
       .is_near(tied.sum(corner => corner.0) / F64(tied.size), 1e-12)
   }
@@ -117,7 +121,7 @@ fn expect_plain_lines(histogram: Histogram, values: [F64], limits: [F64], starti
 fn few_values(bytes: [u8]) -> List<F64> { bytes.map(byte => 12.5 * F64(byte % 9)) }
 fn few_limits(bytes: [u8]) -> List<F64> { bytes.map(byte => 6.25 * F64(1 + byte % 16)) }
 
-test "the histogram is what handing on one share at a time gives" (
+test "the histogram is what adding one share at a time gives" (
   first: u8,
   others: [u8],
   bytes: [u8],
@@ -181,11 +185,11 @@ fn Histogram.in_parts(self, parts: F64) -> List<F64> {
   @ranks.map(rank => (parts * rank / @total()).round_to(12))
 }
 
-test "a non-detect hands its share on in proportion to what each reading holds" {
+test "a non-detect adds its share in proportion to what's below its limit" {
   starting = [1.25, 1.25, 0.625, 0.625, 1.25]
   histogram = Histogram.with_shares([3.0, 8.0, 20.0], [1.0, 5.0], starting, 0.0, 100.0)
-  expect histogram.steps == [0.0, 1.0, 3.0, 8.0, 20.0, 100.0]
-  expect histogram.in_parts(48.0) == [0.0, 10.0, 20.0, 36.0, 45.0, 48.0]
+  expect histogram.steps == [0.0, 1.0, 3.0, 5.0, 8.0, 20.0, 100.0]
+  expect histogram.in_parts(560.0) == [0.0, 160.0, 240.0, 336.0, 420.0, 525.0, 560.0]
 }
 
 test "equal measurements pool their shares, and have the score of the pool's middle" {

@@ -123,11 +123,12 @@ pub fn Field.with_non_detects(
 
   sites = Sites.new(measurements, targets, non_detects)
   variogram.validate()
-  scale = Scale.new(distribution, variogram.variance(), sites.measured_values, sites.limits)
+  distribution.validate(sites.measured_values)
   if non_detects.find_where(each => not distribution.allows_limit(each.limit)) is some(index) {
     fail NonDetectRefusal.limit_out_of_bounds(index)
   }
 
+  scale = Scale.new(distribution, variogram.variance(), sites.measured_values, sites.limits)
   finder = Finder.new(sites.points, search)
   Field.with_scale(sites, variogram, finder, scale)
 }

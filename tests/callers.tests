@@ -61,11 +61,11 @@ fn readme_field_with_non_detects(distribution: Distribution) -> Field
   Field.with_non_detects(measurements, non_detects, grid.points(), distribution, variogram, search)
 }
 
-test "README.md's second example prints 0 and 26" {
+test "README.md's second example prints 0 and 25" {
   var rng = random.new(1)
   field = readme_field_with_non_detects(:like_measurements(0.0, 100.0))
   counts = field.draw(100, edit rng).exceedance_counts(5.0)
-  expect counts[grid.index(20, 10)] == 0 and counts[grid.index(17, 9)] == 26
+  expect counts[grid.index(20, 10)] == 0 and counts[grid.index(17, 9)] == 25
 }
 
 // This stops building if either type gains a case, or a case gains a number.

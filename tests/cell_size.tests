@@ -13,13 +13,17 @@ fn survey(
   Field.with_non_detects(readings, non_detects, targets, distribution, variogram, within(10.0))
 }
 
-// Returns the target's values for normal numbers of -0.5, 0.5 and 1.
-fn drawn(field: Field) -> List<F64> {
-  supplied = [-0.5, 0.5, 1.0].map(normal => RandomNumbers { order: [0], normals: [normal] })
+const usual_normals = [-0.5, 0.5, 1.0]
+
+// Returns the target's value for each of these normal numbers.
+fn drawn(field: Field, normals: [F64] = usual_normals) -> List<F64> {
+  supplied = normals.map(normal => RandomNumbers { order: [0], normals: [normal] })
   field.draw_from(supplied, [1, 2, 3]).surfaces.map(surface => surface[0])
 }
 
-fn rounded(field: Field) -> List<F64> { drawn(field).map(value => value.round_to(4)) }
+fn rounded(field: Field, normals: [F64] = usual_normals) -> List<F64> {
+  drawn(field, normals).map(value => value.round_to(4))
+}
 
 // The last three share a cell of 50.
 fn crowded() -> List<Measurement> {
@@ -64,14 +68,14 @@ fn censored(x: F64) -> Field {
   survey(readings, [below(211.0, 1.0), below(310.0, 5.0)], x).with_cell_size(50.0)
 }
 
-test "non-detects share cells too, and hand their shares on in proportion" {
-  expect rounded(censored(10_000.0)) == [1.962, 7.1219, 13.8461]
+test "non-detects share cells too, and add their shares below their limits" {
+  expect rounded(censored(10_000.0), [-1.0, 0.0, 1.0]) == [0.5553, 3.8333, 13.8461]
 }
 
 test "a hidden value follows the cells' histogram below its limit" {
   values = values_by_target(censored(310.0), 20_000)[0]
-  expect share_over(values, 1.0).is_near(0.621, 0.015)
-  expect share_over(values, 3.0).is_near(0.242, 0.015)
+  expect share_over(values, 1.0).is_near(0.524, 0.015)
+  expect share_over(values, 3.0).is_near(0.286, 0.015)
   expect share_over(values, 5.0) == 0.0
 }
 

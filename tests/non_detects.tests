@@ -65,18 +65,18 @@ fn skewed(further: [NonDetect], x: F64) -> Field {
   survey(readings, non_detects, [x], :like_measurements(0.0, 100.0))
 }
 
-test "far from the readings, values follow Kaplan and Meier's histogram" {
+test "far from the readings, values follow the histogram" {
   supplied = [-1.0, 0.0, 1.0].map(normal => RandomNumbers { order: [0], normals: [normal] })
 
   // A non-detect that doesn't stand has no share.
   further: List<NonDetect> = each([], [below(400.0, 100.0), below(0.0, 3.0), below(300.0, 1.0)])
   surfaces = skewed(further, 1000.0).draw_from(supplied, [1, 2, 3]).surfaces
-  expect surfaces.map(surface => surface[0].round_to(4)) == [0.5289, 4.0, 16.4807]
+  expect surfaces.map(surface => surface[0].round_to(4)) == [0.4455, 3.6897, 16.4807]
 }
 
 test "a hidden value follows the histogram below its limit" {
   values = values_by_target(skewed([], 400.0), count)[0]
-  expect has_share_over(values, 1.0, 0.455) and has_share_over(values, 3.0, 0.182)
+  expect has_share_over(values, 1.0, 0.386) and has_share_over(values, 3.0, 0.211)
   expect share_over(values, 5.0) == 0.0
 }
 
@@ -117,6 +117,13 @@ test "a measurement just below a limit gives about the odds that one at the limi
 
 test "if every reading is below a limit, values are seldom over it" {
   expect 0.004 <= odds_over(mostly_non_detects(0, 4.99, far_off), 5.0) <= 0.009
+}
+
+test "a limit can be minute beside the measurements" {
+  field =
+    survey([reading(0.0, 1e49)], [below(100.0, 1e-300)], [10_000.0], :like_measurements(0.0, 1e50))
+  supplied = [-1.0, 0.0, 1.0].map(normal => RandomNumbers { order: [0], normals: [normal] })
+  expect 0.0 <= field.draw_from(supplied, [1, 2, 3]).surfaces[0][0] <= 1e-300
 }
 
 test "a histogram needs a measurement, and bounds that hold every limit" {
