@@ -118,8 +118,8 @@ fn Histogram.with_shares(
   measured = corners_for(rising(values, starting[..values.size]), low, high)
   corners = bent_at_limits(measured, rising(limits, starting[values.size..]))
   ranks = corners.map(corner => corner.rank)
-  step_near = List<Size>.filled_by(values.size + limits.size + 1, rank => {
-    ranks[1..].partition_point(end => end <= F64(rank) - 0.5)
+  step_near = List<Size>.filled_by(values.size + limits.size + 2, rank => {
+    ranks[1..ranks.size - 1].partition_point(end => end <= F64(rank) - 0.5)
   })
 
   Histogram { steps: corners.map(corner => corner.value), ranks, step_near }
@@ -223,12 +223,16 @@ fn Histogram.share_reaching(self, limit: F64) -> F64 {
   @ranks[@steps.partition_point(value => value < limit)] / @total()
 }
 
-// This runs for every value that's drawn, so it looks its line up rather than search for it.
+// With equal shares, the nearest whole rank gives the line. With unequal ones it only narrows the
+// search, since a whole crowd's lines can lie within one rank.
 fn Histogram.quantile(self, share: F64) -> F64 {
   rank = share * @total()
-  nearest = rank.round().to_int(0, @step_near.size - 1) else panic("a share is from 0 to 1")
+  nearest = rank.round().to_int(0, @step_near.size - 2) else panic("a share is from 0 to 1")
   var step = @step_near[nearest]
-  while @ranks[step + 1] <= rank and step + 2 < @ranks.size { step += 1 }
+  if @ranks[step + 1] <= rank {
+    step += @ranks[step + 1..=@step_near[nearest + 1]].partition_point(end => end <= rank)
+  }
+
   (start, end) = (@ranks[step], @ranks[step + 1])
   (low, high) = (@steps[step], @steps[step + 1])
 
