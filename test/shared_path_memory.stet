@@ -1,7 +1,10 @@
 // Checks that memory doesn't grow with the measurements times the surfaces.
 
 import random
-import randomfield { Ellipsoid, Field, Grid, Measurement, Point, Search, Structure, Variogram }
+import randomfield {
+  Ellipsoid, Field, Grid, Measurement, NonDetect, Point, RandomNumbers, Search, Structure,
+  Variogram,
+}
 import unix
 
 const range = Ellipsoid.sphere(10.0)
@@ -13,13 +16,49 @@ fn main() {
   var rng = random.new(1)
   nodes = Grid { columns: 500, rows: 400 }.points()
   readings = nodes.map(at => Measurement { at, value: rng.normal() })
-  targets = List.filled_by(10, i => Point { x: F64(i) + 0.5, y: 0.5 })
+  check_each_kind_of_draw(readings)
 
+  targets = List.filled_by(10, i => Point { x: F64(i) + 0.5, y: 0.5 })
   total = Field.new(readings, targets, :normal(0.0), variogram, search)
     .draw(4000, edit rng, surfaces_per_path: 1000).surfaces
     .sum(surface => surface.sum())
   if not total.is_near(-2845.700755919632, 1e-9) { panic("the surfaces changed") }
-  check_memory("a shared path")
+  check_memory("four shared paths")
+}
+
+// One number for each measurement on each of these surfaces would be over the limit.
+fn check_each_kind_of_draw(readings: [Measurement]) {
+  var rng = random.new(2)
+  count = 400
+
+  // These have neighbors all over the survey, and half of them were measured.
+  targets = rng.sample(readings, 20).flat_map(each => [each.at, Point { ..each.at, z: 0.5 }])
+  non_detects = [NonDetect { at: targets[1], limit: 0.0 }]
+  fields = [
+    Field.new(readings, targets, :normal(0.0), variogram, search),
+    Field.with_non_detects(
+      readings,
+      non_detects,
+      targets,
+      :like_measurements(-9.0, 9.0),
+      variogram,
+      search,
+    ).with_cell_size(7.0),
+  ]
+
+  supplied = List.filled_by(count, _ => RandomNumbers {
+    order: List.filled_by(targets.size, target => target),
+    normals: targets.map(_ => rng.normal()),
+  })
+
+  for field in fields {
+    _ = field.draw_from(supplied, supplied.map(_ => rng.next()))
+    check_memory("the caller's own numbers")
+    for surfaces_per_path in [10, count] {
+      _ = field.draw(count, edit rng, surfaces_per_path)
+      check_memory("{surfaces_per_path} surfaces to a path")
+    }
+  }
 }
 
 fn check_memory(task: Str) {
