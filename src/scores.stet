@@ -7,19 +7,22 @@ pub data Fit { site: Size = 0, weights: List<(Size, F64)> = [], spread: F64 = 1.
 // A fit that was drawn from, and the normal number that each surface used.
 pub spec data Draw { fit: Fit, normals: List<F64> }
 
-// `values` has a run of `count` scores for each site, and `run` is space for the one being drawn.
+// A measured site has one score, which all of the surfaces share. `values` has a run of `count`
+// scores for each of the other sites, and `run` is space for the one being drawn.
 // `largest_inputs` has, for each surface, the size of the largest reading's score or normal number
 // that its draws have used.
 pub type Scores {
   pub readonly count: Size,
   pub readonly is_known: ProofOnly<List<Bool>>,
   pub readonly draws: ProofOnly<List<Draw>> = proof_only([]),
+  measured: List<F64>,
   values: List<F64>,
   run: List<F64>,
   reading_count: Size,
   largest_inputs: List<F64>,
 }
-  claim @values.size == @is_known.size * @count and @run.size == @count
+  claim @values.size == (@is_known.size - @measured.size) * @count and @run.size == @count
+  claim every site in 0..@measured.size { @knows(site) }
   claim every draw in @draws { @agrees_with(draw) }
 
 pub spec fn Scores.knows(self, site: Int) -> Bool { 0 <= site < @is_known.size and @is_known[site] }
@@ -32,6 +35,7 @@ pub fn Scores.new(
   count: Size,
   hidden: [List<F64>] = [],
 ) -> Scores {
+  proved require measured.size + hidden.size <= site_count
   claim result.count == count and result.is_known.size == site_count and result.draws.size == 0
   claim every site, is_known in result.is_known { is_known == (site < measured.size + hidden.size) }
   claim every site, score in measured {
@@ -45,15 +49,15 @@ pub fn Scores.new(
   }
 
   // No unknown score is ever read. A NaN makes a slip show in the tests too, before any proof.
-  var values = List.filled(site_count * count, F64.nan())
-  for site, score in measured { values.chunk(site, count).fill(score) }
-  for position, run in hidden { values.chunk(measured.size + position, count).copy_from(run) }
+  var values = List.filled((site_count - measured.size) * count, F64.nan())
+  for position, run in hidden { values.chunk(position, count).copy_from(run) }
 
   reading_count = measured.size + hidden.size
   spec is_known = range_list(0, site_count).map(site => site < reading_count)
   Scores {
     count,
     is_known: proof_only(is_known),
+    measured,
     values,
     run: List.filled(count, 0.0),
     reading_count,
@@ -62,14 +66,15 @@ pub fn Scores.new(
 }
 
 pub spec fn Scores.score(self, site: Int, surface: Int) -> F64 {
-  @values.get(site * @count + surface) else F64.nan()
+  if @measured.get(site) is some(score) { return score }
+  @values.get((site - @measured.size) * @count + surface) else F64.nan()
 }
 
 pub fn Scores.get(self, site: Size, surface: Size) -> F64 {
   proved require @knows(site) and surface < @count
   claim identical(result, @score(site, surface))
 
-  @values[site * @count + surface]
+  @measured.get(site) else @values[(site - @measured.size) * @count + surface]
 }
 
 // A sound surface's scores are about as large as the numbers that went into it. These leave room
@@ -85,7 +90,7 @@ pub fn Scores.have_run_away(self) -> Bool {
   proved require every is_known in @is_known { is_known }
 
   limits = @largest_inputs.map(largest_sound_score)
-  for run in @values[@reading_count * @count..].chunks(@count) {
+  for run in @values[(@reading_count - @measured.size) * @count..].chunks(@count) {
     for surface, score in run {
       if not (score.abs() <= limits[surface]) { return true }
     }
@@ -143,12 +148,17 @@ pub fn Scores.draw(edit self, fit: Fit, normals: [F64]) {
       )
     }
 
-    scores = @values.chunk(neighbor, @count)
-    add_weighted(scores, weight, edit @run)
-    if neighbor < @reading_count { keep_largest(scores, edit @largest_inputs) }
+    if @measured.get(neighbor) is some(score) {
+      add_to_each(weight * score, edit @run)
+      for edit size in @largest_inputs { size = max(size, score.abs()) }
+    } else {
+      scores = @values.chunk(neighbor - @measured.size, @count)
+      add_weighted(scores, weight, edit @run)
+      if neighbor < @reading_count { keep_largest(scores, edit @largest_inputs) }
+    }
   }
 
-  @values.chunk(fit.site, @count).copy_from(@run)
+  @values.chunk(fit.site - @measured.size, @count).copy_from(@run)
   @is_known = proof_only(@is_known.with_item_at(fit.site, true))
   @draws = proof_only(@draws + [Draw { fit, normals }])
 
@@ -164,6 +174,12 @@ fn add_weighted(scores: [F64], weight: F64, edit totals: [F64]) {
   claim every i, score in scores { identical(totals[i], (old totals)[i] + weight * score) }
 
   for i, score in scores { totals[i] += weight * score }
+}
+
+fn add_to_each(term: F64, edit totals: [F64]) {
+  claim every i, total in old totals { identical(totals[i], total + term) }
+
+  for edit total in totals { total += term }
 }
 
 fn keep_largest(numbers: [F64], edit sizes: [F64]) {

@@ -2,7 +2,7 @@ test "a draw weighs its neighbors' scores on each surface, and leaves the other 
   var scores = Scores.new(3, [2.0], 2)
   scores.draw(Fit { site: 2, weights: [(0, 0.5)], spread: 0.25 }, [4.0, -8.0])
   scores.draw(Fit { site: 1, weights: [(2, 0.5), (0, -1.0)], spread: 0.5 }, [0.0, 1.0])
-  expect scores.values == [2.0, 2.0, -1.0, -2.0, 2.0, -1.0]
+  expect scores.measured == [2.0] and scores.values == [-1.0, -2.0, 2.0, -1.0]
 }
 
 // The score is drawn from a measured score of 1, so its limit is 13.
