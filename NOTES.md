@@ -19,6 +19,7 @@ None.
 13. Cells change only the histogram. Every reading is still honored, and is still a neighbor.
 14. No reading's share depends on the targets, or on the order in which I list the readings.
 15. A non-detect's share of the histogram lies wholly at or below its limit, whatever else I measured.
+16. If I limit the neighbors from each octant, no octant gives more, and none comes from outside my search.
 
 ## Other rules
 - "One location" means equal coordinates, with no tolerance. A measurement isn't moved to the nearest target.
@@ -30,6 +31,8 @@ None.
 - Non-detects are fitted in a random order for each surface, except that those with a limit a standard deviation or more below the mean come first, the lowest foremost. Each fit is within the search, but one reading can still affect another through a chain of them, as targets do.
 - Of two non-detects at one location, the lower limit stands, in its own place in the list. If they're equal, the first does. A measurement at or below a limit stands alone. Each location counts once.
 - Measurements, hidden values and drawn values share `max_neighbors`. Among equally near ones, measurements come first, then non-detects and then targets, each as listed.
+- With a limit for each octant, the nearest in each are kept up to that limit, and then the nearest of those up to `max_neighbors`. Hidden values are fitted the same way. An octant is given by the signs of an offset along x, y and z, whatever the search's angles are, and both 0.0 and -0.0 count as positive.
+- A limit for each octant has to be 1 or more, and a second one replaces the first.
 - A target with no neighbors is drawn from the whole distribution. With `:normal`, there needn't be any measurements.
 - `:like_measurements` starts each measured or non-detect location with the same share, unless it's given a cell size. Then each cell that has a reading starts with the same share, and splits it equally among its locations.
 - Along each axis, the first cell starts a quarter of a cell before the lowest coordinate of any reading. So cells move with the survey, as rule 8 needs. A reading on a face between two cells is in the higher one, and no rounding decides it.
@@ -46,3 +49,4 @@ None.
 - A caller who brings random numbers to a field with non-detects also brings a seed for each surface, and is refused without one.
 - A program that gives no non-detects still builds, even if it matches every `Refusal` or takes a `RandomNumbers` apart. So neither type has a case or a field for them.
 - A program that gives no cell size still builds too, and gets the same surfaces. So a cell size has its own call and its own type of refusal, and isn't part of `Distribution`.
+- A program that gives no limit for each octant still builds, even if it takes a `Search` apart, and gets the same neighbors. So that limit also has its own call and its own type of refusal.
