@@ -18,6 +18,11 @@ pub fn Bounds.around(point: Point, frame: Frame) -> Bounds {
   Bounds { low: place.minus(margin), high: place.plus(margin) }
 }
 
+fn Bounds.empty() -> Bounds {
+  far = F64.infinity()
+  Bounds { low: Point { x: far, y: far, z: far }, high: Point { x: -far, y: -far, z: -far } }
+}
+
 fn Bounds.include(edit self, other: Bounds) {
   @low = lowest(@low, other.low)
   @high = highest(@high, other.high)
@@ -76,6 +81,17 @@ fn make_room_for_rounding(entries: [Entry], frame: Frame, edit nodes: [Node]) {
   }
 }
 
+// Returns the exact box around each node's points, along x, y and z and not in the frame.
+pub fn KdTree.extents(self) -> List<Bounds> {
+  var extents = List.filled(@nodes.size, Bounds.empty())
+  for site, point in @points {
+    extents[@leaf_of_site[site]].include(Bounds { low: point, high: point })
+  }
+
+  for index in reverse root + 1..extents.size { extents[index / 2].include(extents[index]) }
+  extents
+}
+
 // Makes node `index` and those below it. `start` is where these sites are in the whole list.
 fn split(places: [Point], edit sites: [Size], start: Size, index: Size, edit nodes: List<Node>) {
   decreases sites.size
@@ -93,14 +109,12 @@ fn split(places: [Point], edit sites: [Size], start: Size, index: Size, edit nod
 }
 
 fn enclose(places: [Point], sites: [Size], start: Size) -> Node {
-  far = F64.infinity()
-  var low = Point { x: far, y: far, z: far }, high = Point { x: -far, y: -far, z: -far }
+  var bounds = Bounds.empty()
   for site in sites {
-    low = lowest(low, places[site])
-    high = highest(high, places[site])
+    bounds.include(Bounds { low: places[site], high: places[site] })
   }
 
-  Node { bounds: Bounds { low, high }, start, end: start + sites.size }
+  Node { bounds, start, end: start + sites.size }
 }
 
 type Axis = x | y | z

@@ -28,6 +28,20 @@ test "each site is in one leaf, and inside every box above it" {
   }
 }
 
+test "a node's extent is the smallest box around its points, whatever the frame" (seed: u32) {
+  var rng = random.new(seed)
+  points = List.filled_by(rng.below(80), _ => any_point(edit rng))
+  tree = KdTree.new(points, Frame.new(Ellipsoid.ellipse(3.0, 1.0, 30.0)))
+  for index, extent in tree.extents() {
+    entries = tree.entries[tree.nodes[index].start..tree.nodes[index].end]
+    for axis in Axis.all {
+      coordinates = entries.map(entry => along(axis, entry.point))
+      expect along(axis, extent.low) == (coordinates.min() else F64.infinity())
+      expect along(axis, extent.high) == (coordinates.max() else -F64.infinity())
+    }
+  }
+}
+
 test "the gap between two points' boxes is no longer than their offset" (seed: u32) {
   var rng = random.new(seed)
   frame = Frame.new(Ellipsoid {

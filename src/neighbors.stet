@@ -3,8 +3,9 @@
 import ./geometry { Ellipsoid, Point }
 import ./kd_tree { Bounds, KdTree, root }
 import ./metric { Metric, SquaredDistance }
+import ./octants { Octant, has_room_in, octant_count, octant_of }
 import ./reach { are_moderate, is_within }
-import ./refusal { Refusal }
+import ./refusal { OctantRefusal, Refusal }
 
 // A value is drawn from the nearest `max_neighbors` known values that are in the ellipsoid around
 // it, or on its edge. Nearness is relative to the ellipsoid's radius in that direction.
@@ -19,8 +20,13 @@ pub spec fn Search.reaches(self, offset: Point) -> Bool {
 }
 
 // What a search needs that's the same for every surface.
-pub type Finder { pub readonly search: Search, metric: Metric, tree: KdTree }
-  where search.max_neighbors >= 1
+pub type Finder {
+  pub readonly search: Search,
+  pub readonly max_per_octant: Int? = none,
+  metric: Metric,
+  tree: KdTree,
+  extents: List<Bounds> = [],  // Those of the tree's nodes, if there's a `max_per_octant`.
+} where search.max_neighbors >= 1
   claim identical(@metric, Metric.new(@search.within))
   claim @metric.keeps_within(@search.within)
 
@@ -37,6 +43,13 @@ pub fn Finder.new(points: [Point], search: Search) -> Finder fails Refusal {
 
   metric = Metric.new(search.within)
   Finder { search, metric, tree: KdTree.new(points, metric.frame) }
+}
+
+pub fn Finder.with_max_per_octant(take self, most: Int) -> Finder fails OctantRefusal {
+  if most < 1 { fail :bad_max_per_octant }
+
+  extents = @tree.extents()
+  Finder { ..self, max_per_octant: most, extents }
 }
 
 // When each site gets its value, and the earliest such turn in each of the tree's nodes.
@@ -99,15 +112,25 @@ pub fn Finder.find(self, site: Size, schedule: Schedule, edit found: List<Neighb
   }
 
   found.clear()
-  @search_node(root, @query(site, schedule), schedule, edit found)
+  query = @query(site, schedule)
+  if @max_per_octant is none {
+    var no_cutoffs: [F64; 0] = []
+    @search_node(root, query, schedule, edit found, edit no_cutoffs)
+  } else {
+    var cutoffs = [F64.infinity(); octant_count]
+    @search_node(root, query, schedule, edit found, edit cutoffs)
+  }
 }
 
-fn Finder.search_node(
+// `cutoffs` has, for each octant, the squared distance beyond which it has no room. It's empty if
+// octants have no limit. Each size gets its own code, so that such a search pays nothing for them.
+fn Finder.search_node<n>(
   self,
   index: Size,
   query: Query,
   schedule: Schedule,
   edit found: List<Neighbor>,
+  edit cutoffs: [F64; n],
 ) {
   require root <= index < @tree.nodes.size
   proved require found.size <= @search.max_neighbors
@@ -124,7 +147,13 @@ fn Finder.search_node(
       if @metric.lower_bound(offset) > @cutoff(found) { continue }
 
       neighbor = Neighbor { site: entry.site, squared_distance: @metric.squared_distance(offset) }
-      if neighbor.squared_distance <= @metric.edge { @offer(neighbor, edit found) }
+      if not (neighbor.squared_distance <= @metric.edge) { continue }
+
+      if n > 0 and @max_per_octant is some(most) {
+        @offer_to_octant(neighbor, query.center, most, edit found, edit cutoffs)
+      } else {
+        @offer(neighbor, edit found)
+      }
     }
 
     return
@@ -138,9 +167,11 @@ fn Finder.search_node(
   nearer = Int(gaps[1] < gaps[0])
   for side in [nearer, 1 - nearer] {
     child = 2 * index + side
-    if schedule.first_turns[child] < query.turn and gaps[side] <= @cutoff(found) {
+    if schedule.first_turns[child] < query.turn
+        and gaps[side] <= @cutoff(found)
+        and (n == 0 or has_room_in(@extents[child], query.center, gaps[side], cutoffs)) {
       // allow(deep-input): each level of the tree halves the number of sites.
-      @search_node(child, query, schedule, edit found)
+      @search_node(child, query, schedule, edit found, edit cutoffs)
     }
   }
 }
@@ -170,4 +201,41 @@ fn Finder.offer(self, neighbor: Neighbor, edit found: List<Neighbor>) {
 
   found[at] = neighbor
   if found.size > @search.max_neighbors { _ = found.pop() }
+}
+
+// Like `offer`, but a neighbor whose octant already has `most` can only replace a farther one
+// there.
+fn Finder.offer_to_octant(
+  self,
+  neighbor: Neighbor,
+  center: Point,
+  most: Int,
+  edit found: List<Neighbor>,
+  edit cutoffs: [F64],
+) {
+  octant = octant_of(@tree.points[neighbor.site].minus(center))
+  if @farthest_if_full(octant, center, most, found) is some(at) {
+    if not neighbor.is_before(found[at]) { return }
+    found.remove(at)
+  }
+
+  @offer(neighbor, edit found)
+  if @farthest_if_full(octant, center, most, found) is some(at) {
+    cutoffs[octant] = found[at].squared_distance.rounded
+  }
+}
+
+// Returns where the octant's farthest neighbor is, unless it has fewer than `most`.
+fn Finder.farthest_if_full(
+  self,
+  octant: Octant,
+  center: Point,
+  most: Int,
+  found: [Neighbor],
+) -> Int? {
+  if found.count(each => octant_of(@tree.points[each.site].minus(center)) == octant) < most {
+    return none
+  }
+
+  found.find_last_where(each => octant_of(@tree.points[each.site].minus(center)) == octant)
 }

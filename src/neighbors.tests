@@ -44,8 +44,20 @@ test "a search that could find nothing is refused" {
   }) fails :bad_search
 }
 
+test "a limit for an octant that's under 1 is refused" {
+  finder = Finder.new([], Search { within: Ellipsoid.sphere(1.0) })
+  expect finder.with_max_per_octant(each(0, -1, Int.min_value())) fails :bad_max_per_octant
+  expect finder.with_max_per_octant(each(1, Int.max_value())) succeeds
+}
+
 // The plain version looks at every known site, and only at its offset from the center.
-fn plain_neighbors(points: [Point], search: Search, center: Size, known: [Size]) -> List<Size> {
+fn plain_neighbors(
+  points: [Point],
+  search: Search,
+  center: Size,
+  known: [Size],
+  max_per_octant: Int?,
+) -> List<Size> {
   metric = Metric.new(search.within)
   var near = List<(SquaredDistance, Size)>()
   for site in known {
@@ -54,7 +66,16 @@ fn plain_neighbors(points: [Point], search: Search, center: Size, known: [Size])
   }
 
   near.sort_by(pair => pair)
-  near.first_items(search.max_neighbors).map(pair => pair.1)
+  var kept = List<Size>(), seen = Map<(Bool, Bool, Bool), Int>()
+  for (_, site) in near {
+    (point, origin) = (points[site], points[center])
+    edit count =
+      seen.get_or_insert((point.x >= origin.x, point.y >= origin.y, point.z >= origin.z), 0)
+    count += 1
+    if count <= (max_per_octant else count) { kept.push(site) }
+  }
+
+  kept.first_items(search.max_neighbors)
 }
 
 test "the tree finds what looking at every site finds" (seed: u32, is_grid: Bool, is_round: Bool) {
@@ -84,7 +105,10 @@ test "the tree finds what looking at every site finds" (seed: u32, is_grid: Bool
 
   var order = List<Size>.filled_by(points.size, site => site)
   rng.shuffle(edit order)
-  finder = Finder.new(points, search)
+  var finder = Finder.new(points, search)
+  max_per_octant: Int? = if each(false, true) { rng.between(1, 5) } else { none }
+  if max_per_octant is some(most) { finder = finder.with_max_per_octant(most) }
+
   var turns = List.filled(points.size, 0)
   for step, site in order { turns[site] = step }
   schedule = finder.schedule(turns)
@@ -93,7 +117,7 @@ test "the tree finds what looking at every site finds" (seed: u32, is_grid: Bool
   for step, site in order {
     finder.find(site, schedule, edit found)
     expect found.map(neighbor => neighbor.site)
-      == plain_neighbors(points, search, site, order[..step])
+      == plain_neighbors(points, search, site, order[..step], max_per_octant)
   }
 }
 

@@ -80,3 +80,12 @@ pub CellSizeRefusal is Shown {
     }
   }
 }
+
+// Nor is this, so that a caller with no limit for an octant needn't match it.
+pub type OctantRefusal = | bad_max_per_octant
+
+pub OctantRefusal is Shown {
+  fn text(self) -> LogLine {
+    "the limit on neighbors from each octant has to be 1 or more"
+  }
+}

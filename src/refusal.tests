@@ -17,3 +17,8 @@ test "a refusal says that the cell size is at fault" {
   expect "{CellSizeRefusal.cell_size_without_histogram}"
     == "the normal distribution takes no cell size"
 }
+
+test "a refusal says that the limit for an octant is at fault" {
+  expect "{OctantRefusal.bad_max_per_octant}"
+    == "the limit on neighbors from each octant has to be 1 or more"
+}

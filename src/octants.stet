@@ -1,0 +1,26 @@
+// Divides the space around a target into eight octants, along x, y and z.
+
+import ./geometry { Point }
+import ./kd_tree { Bounds }
+
+pub const octant_count = 8
+
+// It has a bit for each axis, which is set on the negative side.
+pub type Octant = Int where 0 <= it < octant_count
+
+// Both 0.0 and -0.0 count as positive.
+pub fn octant_of(offset: Point) -> Octant {
+  Int(offset.x < 0.0) + 2 * Int(offset.y < 0.0) + 4 * Int(offset.z < 0.0)
+}
+
+// True if a box along x, y and z overlaps an octant around the center whose cutoff it's within.
+pub fn has_room_in(extent: Bounds, center: Point, squared_gap: F64, cutoffs: [F64]) -> Bool {
+  always_negative = octant_of(extent.high.minus(center))
+  ever_negative = octant_of(extent.low.minus(center))
+  for octant, cutoff in cutoffs {
+    overlaps = octant == ((octant | always_negative) & ever_negative)
+    if overlaps and squared_gap <= cutoff { return true }
+  }
+
+  false
+}
