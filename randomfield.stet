@@ -1,6 +1,6 @@
 // Draws plausible surfaces that pass through known measurements, by sequential Gaussian simulation.
 // Start with `Field.new` or `Field.with_non_detects`, and then call `draw`. If samples are
-// crowded, call `with_cell_size` in between.
+// crowded, call `with_cell_size` and `with_max_per_octant` in between.
 
 pub module
 
@@ -36,3 +36,4 @@ pub type Ensemble = ensemble.Ensemble
 pub type Refusal = refusal.Refusal
 pub type NonDetectRefusal = refusal.NonDetectRefusal
 pub type CellSizeRefusal = refusal.CellSizeRefusal
+pub type OctantRefusal = refusal.OctantRefusal

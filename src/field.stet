@@ -13,7 +13,7 @@ import ./path {
   RandomNumbers, earlier_turns_are_known, is_known_after, lists_every_target, numbers_for_batch,
   path_through, turns_along, visits_each_site_once,
 }
-import ./refusal { CellSizeRefusal, NonDetectRefusal, Refusal }
+import ./refusal { CellSizeRefusal, NonDetectRefusal, OctantRefusal, Refusal }
 import ./scores { Draw, Fit, Scores }
 import ./settling { has_no_repeats, have_run_away, settle, settling_order }
 import ./sites { Measurement, NonDetect, Sites, are_consistent, are_within_limits }
@@ -156,6 +156,13 @@ pub fn Field.with_cell_size(take self, cell_size: F64) -> Field fails CellSizeRe
 }
 
 internal spec fn Field.has_histogram(self) -> Bool { @scale is :histogram(_) }
+
+// Returns the field with at most this many neighbors from each octant around a location, so that a
+// crowd on one side can't take every place. Octants lie along x, y and z, whatever the search's
+// angles are.
+pub fn Field.with_max_per_octant(take self, max_per_octant: Int) -> Field fails OctantRefusal {
+  Field { ..self, finder: (take @finder).with_max_per_octant(max_per_octant) }
+}
 
 fn Field.with_scale(
   take sites: Sites,

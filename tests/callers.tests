@@ -1,10 +1,10 @@
-// A program that gives no non-detects or no cell size has to build, and get the surfaces that it
-// always has.
+// A program that gives no non-detects, no cell size or no limit for an octant has to build, and get
+// the surfaces that it always has.
 
 import random
 import randomfield {
-  Distribution, Ellipsoid, Field, Grid, Measurement, NonDetect, NonDetectRefusal, Point,
-  RandomNumbers, Refusal, Search, Structure, Variogram,
+  CellSizeRefusal, Distribution, Ellipsoid, Field, Grid, Measurement, NonDetect, NonDetectRefusal,
+  Point, RandomNumbers, Refusal, Search, Structure, Variogram,
 }
 
 fn readme_field() -> Field fails Refusal {
@@ -86,4 +86,21 @@ test "a caller can match every distribution, and every refusal of a non-detect" 
   }
 
   panic("a limit at the lower bound was accepted")
+}
+
+// This stops building if a search gains a field, or the refusal a case.
+test "a caller can take its search apart, and match every refusal of a cell size" {
+  Search { within, max_neighbors } = Search { within: Ellipsoid.sphere(5.0) }
+  expect max_neighbors == 24
+
+  _ = readme_field().with_cell_size(within.major) catch CellSizeRefusal(refusal) {
+    expect match refusal {
+      :cell_size_without_histogram => true
+      :bad_cell_size => false
+    }
+
+    return
+  }
+
+  panic("a cell size was accepted with the normal distribution")
 }

@@ -23,7 +23,13 @@ const sill = 2.0
 const nugget = 0.5
 
 // The structure is exponential.
-data Survey { readings: List<Measurement>, targets: List<Point>, range: Ellipsoid, search: Search }
+data Survey {
+  readings: List<Measurement>,
+  targets: List<Point>,
+  range: Ellipsoid,
+  search: Search,
+  max_per_octant: Int? = none,
+}
 
 // Conditions the target's distribution on one neighbor after another.
 fn Survey.value_at(self, target: Point, neighbors: [Measurement], normal: F64) -> F64 {
@@ -45,6 +51,17 @@ fn Survey.value_at(self, target: Point, neighbors: [Measurement], normal: F64) -
   means[neighbors.size] + covariances[neighbors.size][neighbors.size].sqrt() * normal
 }
 
+fn Survey.nearest_in_each_octant(self, target: Point, near: [Measurement]) -> List<Measurement> {
+  most = @max_per_octant else return near
+  signs = near.map(each => (each.at.x >= target.x, each.at.y >= target.y, each.at.z >= target.z))
+  var kept = List<Measurement>()
+  for i, each in near {
+    if signs[..i].count(nearer => nearer == signs[i]) < most { kept.push(each) }
+  }
+
+  kept
+}
+
 fn Survey.plain_surface(self, numbers: RandomNumbers) -> List<F64> {
   var known = copy @readings, surface = List.filled(@targets.size, F64.nan())
   for target in numbers.order {
@@ -57,7 +74,8 @@ fn Survey.plain_surface(self, numbers: RandomNumbers) -> List<F64> {
     near = known
       .filter(each => reach(@search.within, each.at, at) <= 1.0)
       .sorted_by(each => reach(@search.within, each.at, at))
-    value = @value_at(at, near.first_items(@search.max_neighbors), numbers.normals[target])
+    kept = @nearest_in_each_octant(at, near)
+    value = @value_at(at, kept.first_items(@search.max_neighbors), numbers.normals[target])
     surface[target] = value
     known.push(Measurement { at, value })
   }
@@ -99,7 +117,7 @@ fn any_survey(edit rng: random.Rng) -> Survey {
 
 test "with a limited search at any angle, the surfaces are the plain simulation's" (seed: u32) {
   var rng = random.new(seed)
-  survey = any_survey(edit rng)
+  var survey = any_survey(edit rng)
   supplied = List.filled_by(2, _ => {
     var order = List.filled_by(survey.targets.size, target => target)
     rng.shuffle(edit order)
@@ -108,7 +126,13 @@ test "with a limited search at any angle, the surfaces are the plain simulation'
 
   structure = Structure { shape: :exponential, sill, range: survey.range }
   variogram = Variogram { structures: [structure], nugget }
-  field = Field.new(survey.readings, survey.targets, :normal(mean), variogram, survey.search)
+  var field = Field.new(survey.readings, survey.targets, :normal(mean), variogram, survey.search)
+  if each(false, true) {
+    most = rng.between(1, 3)
+    survey.max_per_octant = most
+    field = field.with_max_per_octant(most)
+  }
+
   surfaces = field.draw_from(supplied).surfaces
   for index, numbers in supplied {
     for target, expected in survey.plain_surface(numbers) {
