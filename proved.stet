@@ -205,6 +205,29 @@ pub fn so_do_those_from_supplied_numbers(
     .draw_from(supplied, seeds)
 }
 
+pub fn surfaces_with_a_limit_for_each_octant_honor_every_reading(
+  measurements: [Measurement],
+  non_detects: [NonDetect],
+  targets: [Point],
+  distribution: Distribution,
+  variogram: Variogram,
+  search: Search,
+  max_per_octant: Int,
+  count: Size,
+  edit rng: random.Rng,
+  surfaces_per_path: Size,
+) -> Ensemble {
+  require surfaces_per_path >= 1
+  claim if succeeds {
+    result.surfaces.size == count
+      and every surface in result.surfaces { honors(surface, targets, measurements, non_detects) }
+  }
+
+  Field.with_non_detects(measurements, non_detects, targets, distribution, variogram, search)
+    .with_max_per_octant(max_per_octant)
+    .draw(count, edit rng, surfaces_per_path)
+}
+
 // The result says whether the cell size was accepted. This fails if the other inputs are refused.
 pub fn a_cell_size_is_accepted_just_if_it_is_in_range_and_for_a_histogram(
   measurements: [Measurement],

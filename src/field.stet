@@ -9,6 +9,7 @@ import ./geometry { Point }
 import ./kriging { Kriging }
 import ./neighbors { Finder, Neighbor, Schedule, Search }
 import ./numbers { is_length }
+import ./octants { octant_count }
 import ./path {
   RandomNumbers, earlier_turns_are_known, is_known_after, lists_every_target, numbers_for_batch,
   path_through, turns_along, visits_each_site_once,
@@ -54,7 +55,9 @@ pub fn Field.new(
       and search.max_neighbors >= 1
       and search.within.is_usable())
   claim if succeeds {
-    identical(result.finder.search, search) and identical(result.variogram, variogram)
+    identical(result.finder.search, search)
+      and result.finder.max_per_octant is none
+      and identical(result.variogram, variogram)
   }
 
   claim if succeeds {
@@ -102,7 +105,9 @@ pub fn Field.with_non_detects(
       and search.max_neighbors >= 1
       and search.within.is_usable())
   claim if succeeds {
-    identical(result.finder.search, search) and identical(result.variogram, variogram)
+    identical(result.finder.search, search)
+      and result.finder.max_per_octant is none
+      and identical(result.variogram, variogram)
   }
 
   claim if succeeds {
@@ -161,6 +166,15 @@ internal spec fn Field.has_histogram(self) -> Bool { @scale is :histogram(_) }
 // crowd on one side can't take every place. Octants lie along x, y and z, whatever the search's
 // angles are.
 pub fn Field.with_max_per_octant(take self, max_per_octant: Int) -> Field fails OctantRefusal {
+  claim succeeds == (max_per_octant >= 1)
+  claim if succeeds {
+    result.finder.max_per_octant == max_per_octant
+      and identical(result.finder.search, old @finder.search)
+      and identical(result.sites, old @sites)
+      and identical(result.variogram, old @variogram)
+      and identical(result.scale, old @scale)
+  }
+
   Field { ..self, finder: (take @finder).with_max_per_octant(max_per_octant) }
 }
 
@@ -289,10 +303,7 @@ pub fn Field.draw_from(self, supplied: [RandomNumbers], seeds: [u64] = []) -> En
     fail :bad_random_numbers(seeds.size)
   }
 
-  surfaces = parallel.filled_by(
-    supplied.size,
-    index => @surface_from(supplied[index], seed_at(seeds, index)),
-  )
+  surfaces = parallel.filled_by(supplied.size, index => @surface_at(supplied, seeds, index))
   Ensemble.new(surfaces, target_count)
 }
 
@@ -316,15 +327,18 @@ fn Field.draw_batch(self, seed: u64, batch: Size, count: Size) -> List<List<F64>
   @surfaces_along(order, normals, count, seeds)
 }
 
-fn Field.surface_from(self, numbers: RandomNumbers, seeds: [u64] = []) -> List<F64> fails Refusal {
-  proved require lists_every_target(numbers.order, @sites.of_target.size)
+fn Field.surface_at(self, supplied: [RandomNumbers], seeds: [u64], index: Size) -> List<F64>
+    fails Refusal {
+  proved require index < supplied.size
+    and lists_every_target(supplied[index].order, @sites.of_target.size)
   claim if succeeds { @sites.are_honored_by(result) }
   claim if succeeds {
-    walked = @walk(path_through(@sites, numbers.order), numbers.normals, 1, @settled(seeds).runs)
+    hidden = @settled(seed_at(seeds, index)).runs
+    walked = @walk(path_through(@sites, supplied[index].order), supplied[index].normals, 1, hidden)
     @shows(result, walked, 0)
   }
 
-  @surfaces_along(numbers.order, numbers.normals, 1, seeds)[0]
+  @surfaces_along(supplied[index].order, supplied[index].normals, 1, seed_at(seeds, index))[0]
 }
 
 // Draws `count` surfaces on one path. `normals` has a run of `count` numbers for each target. If
@@ -530,6 +544,16 @@ spec fn Field.is_within_search(self, fit: Fit) -> Bool {
     and every (neighbor, _) in fit.weights {
       neighbor < points.size and @finder.search.reaches(points[neighbor].minus(points[fit.site]))
     }
+    and @overfills_no_octant(fit, points[fit.site])
+}
+
+spec fn Field.overfills_no_octant(self, fit: Fit, center: Point) -> Bool {
+  opaque
+
+  most = @finder.max_per_octant else return true
+  every octant in 0..octant_count {
+    fit.weights.count(((neighbor, _)) => @finder.is_in_octant(neighbor, center, octant)) <= most
+  }
 }
 
 spec fn Field.keeps_to_limits(self, fit: Fit, site: Size, schedule: Schedule) -> Bool {
@@ -582,6 +606,10 @@ fn Field.fit_site(self, site: Size, schedule: Schedule, edit scratch: Scratch, e
   fit.weights.clear()
   for i, neighbor in scratch.neighbors {
     invariant fit.weights.size == i
+    invariant every octant in 0..octant_count {
+      fit.weights.count(((other, _)) => @finder.is_in_octant(other, points[site], octant))
+        == @finder.count_in(scratch.neighbors[..i], points[site], octant)
+    }
 
     fit.weights.push((neighbor.site, scratch.kriging.weights[i]))
   }

@@ -2,6 +2,10 @@ import ./geometry { Ellipsoid }
 import ./path { random_order }
 import ./variogram { Structure }
 
+fn Field.surface_from(self, numbers: RandomNumbers, seeds: [u64] = []) -> List<F64> {
+  @draw_from([numbers], seeds).surfaces[0]
+}
+
 test "each surface on a shared path is what its own numbers would give alone" (seed: u32) {
   var rng = random.new(seed)
   targets = List.filled_by(40, _ => Point { x: F64(rng.below(8)), y: F64(rng.below(8)) })

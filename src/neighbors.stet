@@ -29,6 +29,7 @@ pub type Finder {
 } where search.max_neighbors >= 1
   claim identical(@metric, Metric.new(@search.within))
   claim @metric.keeps_within(@search.within)
+  claim if @max_per_octant is some(most) { most >= 1 }
 
 // True if site i is at `points[i]`.
 pub spec fn Finder.indexes(self, points: [Point]) -> Bool {
@@ -102,6 +103,19 @@ spec fn Finder.admits(self, query: Query, schedule: Schedule, neighbor: Neighbor
     and @metric.may_reach(@tree.points[neighbor.site].minus(query.center))
 }
 
+pub fn Finder.is_in_octant(self, site: Size, center: Point, octant: Int) -> Bool {
+  @tree.points.get(site) is some(point) and octant_of(point.minus(center)) == octant
+}
+
+pub spec fn Finder.count_in(self, found: [Neighbor], center: Point, octant: Int) -> Int {
+  found.count(each => @is_in_octant(each.site, center, octant))
+}
+
+spec fn Finder.overfills_no_octant(self, found: [Neighbor], center: Point) -> Bool {
+  most = @max_per_octant else return true
+  every octant in 0..octant_count { @count_in(found, center, octant) <= most }
+}
+
 // Replaces `found` with the site's neighbors among those that have an earlier turn, nearest first.
 pub fn Finder.find(self, site: Size, schedule: Schedule, edit found: List<Neighbor>) {
   require site < @tree.points.size, site < schedule.turns.size
@@ -110,6 +124,8 @@ pub fn Finder.find(self, site: Size, schedule: Schedule, edit found: List<Neighb
   claim every neighbor in found {
     @search.reaches(@tree.points[neighbor.site].minus(@tree.points[site]))
   }
+
+  claim @overfills_no_octant(found, @tree.points[site])
 
   found.clear()
   query = @query(site, schedule)
@@ -135,8 +151,10 @@ fn Finder.search_node<n>(
   require root <= index < @tree.nodes.size
   proved require found.size <= @search.max_neighbors
   proved require every neighbor in found { @admits(query, schedule, neighbor) }
+  proved require @overfills_no_octant(found, query.center) and (n == 0) == (@max_per_octant is none)
   claim found.size <= @search.max_neighbors
   claim every neighbor in found { @admits(query, schedule, neighbor) }
+  claim @overfills_no_octant(found, query.center)
   decreases @tree.nodes.size - index
 
   node = @tree.nodes[index]
@@ -192,9 +210,24 @@ fn Finder.offer(self, neighbor: Neighbor, edit found: List<Neighbor>) {
     identical(kept, neighbor) or any earlier in old found { identical(kept, earlier) }
   }
 
+  claim every center: Point {
+    every octant in 0..octant_count {
+      @count_in(found, center, octant)
+        <= @count_in(old found, center, octant) + Int(@is_in_octant(neighbor.site, center, octant))
+    }
+  }
+
   var at = found.size
   found.push(neighbor)
   while at > 0 and neighbor.is_before(found[at - 1]) {
+    invariant every center: Point {
+      every octant in 0..octant_count {
+        @count_in(found, center, octant)
+          == @count_in(old found, center, octant)
+            + Int(@is_in_octant(found[at].site, center, octant))
+      }
+    }
+
     found[at] = found[at - 1]
     at -= 1
   }
@@ -203,8 +236,7 @@ fn Finder.offer(self, neighbor: Neighbor, edit found: List<Neighbor>) {
   if found.size > @search.max_neighbors { _ = found.pop() }
 }
 
-// Like `offer`, but a neighbor whose octant already has `most` can only replace a farther one
-// there.
+// Like `offer`, but if the neighbor's octant is full, it can only replace a farther one there.
 fn Finder.offer_to_octant(
   self,
   neighbor: Neighbor,
@@ -213,6 +245,13 @@ fn Finder.offer_to_octant(
   edit found: List<Neighbor>,
   edit cutoffs: [F64],
 ) {
+  proved require @max_per_octant == most and @overfills_no_octant(found, center)
+  claim @overfills_no_octant(found, center)
+  claim found.size <= max((old found).size, @search.max_neighbors)
+  claim every kept in found {
+    identical(kept, neighbor) or any earlier in old found { identical(kept, earlier) }
+  }
+
   octant = octant_of(@tree.points[neighbor.site].minus(center))
   if @farthest_if_full(octant, center, most, found) is some(at) {
     if not neighbor.is_before(found[at]) { return }
@@ -233,9 +272,7 @@ fn Finder.farthest_if_full(
   most: Int,
   found: [Neighbor],
 ) -> Int? {
-  if found.count(each => octant_of(@tree.points[each.site].minus(center)) == octant) < most {
-    return none
-  }
+  if found.count(each => @is_in_octant(each.site, center, octant)) < most { return none }
 
-  found.find_last_where(each => octant_of(@tree.points[each.site].minus(center)) == octant)
+  found.find_last_where(each => @is_in_octant(each.site, center, octant))
 }

@@ -13,6 +13,11 @@ pub fn octant_of(offset: Point) -> Octant {
   Int(offset.x < 0.0) + 2 * Int(offset.y < 0.0) + 4 * Int(offset.z < 0.0)
 }
 
+pub proof fn octants_go_by_signs(a: Point, b: Point) {
+  claim (octant_of(a) == octant_of(b))
+    == ((a.x < 0.0, a.y < 0.0, a.z < 0.0) == (b.x < 0.0, b.y < 0.0, b.z < 0.0))
+}
+
 // True if a box along x, y and z overlaps an octant around the center whose cutoff it's within.
 pub fn has_room_in(extent: Bounds, center: Point, squared_gap: F64, cutoffs: [F64]) -> Bool {
   always_negative = octant_of(extent.high.minus(center))

@@ -111,6 +111,8 @@ spec fn added_in_order(start: F64, terms: [F64]) -> F64 {
 
 // True if the site's scores are what this draw gives from the scores that its neighbors have now.
 spec fn Scores.agrees_with(self, draw: Draw) -> Bool {
+  opaque
+
   fit = draw.fit
   @knows(fit.site)
     and every (neighbor, _) in fit.weights { @knows(neighbor) }
