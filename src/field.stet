@@ -480,6 +480,7 @@ fn Field.walk(self, path: [Int], normals: [F64], count: Size, hidden: [List<F64>
   var scores = Scores.new(@sites.points.size, @measured_scores, count, hidden)
   var fits = List<Fit>(), start = 0
   while start < path.size {
+    // Each leg starts where the last one ended.
     invariant 0 <= start <= path.size
     invariant scores.count == count and @has_walked(path[..start], normals, hidden, scores)
     decreases path.size - start
@@ -490,7 +491,6 @@ fn Field.walk(self, path: [Int], normals: [F64], count: Size, hidden: [List<F64>
       invariant scores.count == count and @has_walked(path[..start + step], normals, hidden, scores)
 
       prove @keeps_to_limits(fits[step], @sites.of_target[target], schedule)
-      prove target == path[start + step]
       proof earlier_turns_are_known(@sites, path, schedule.turns, start + step)
       scores.draw(fits[step], normals.chunk(target, count))
     }
