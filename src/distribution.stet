@@ -8,8 +8,10 @@ import ./refusal { Refusal }
 pub type Distribution =
   // A bell curve around this mean, with the variogram's variance.
   | normal(F64)
-  // The readings' own histogram, with tails out to these lowest and highest possible values.
+  // The readings' own histogram, with straight tails out to these lower and upper bounds.
   // The variogram then describes their normal scores, and is scaled to a variance of 1.
+  // Choose bounds that are plausible on this site, such as 0 and twice the highest reading, and not
+  // the most that the unit allows. A generous bound invents risk, and a tight one can hide it.
   | like_measurements(F64, F64)
 
 internal spec fn Distribution.suits(self, measured_values: [F64]) -> Bool {
@@ -239,7 +241,7 @@ fn Histogram.quantile(self, share: F64) -> F64 {
   // Rounding can leave no share between the highest limit and the upper bound.
   if start == end { return high }
 
-  // Rounding could otherwise carry the value just past the highest possible one.
+  // Rounding could otherwise carry the value just past the upper bound.
   min(low + (high - low) * (rank - start) / (end - start), high)
 }
 
