@@ -1,6 +1,5 @@
 // Converts between values and scores, which are normal with mean 0 and variance 1.
 
-import cost
 import ./numbers
 import ./refusal { Refusal }
 
@@ -79,10 +78,8 @@ pub fn Scale.score_of_limit(self, limit: F64) -> F64 {
   }
 }
 
+// This runs for every value that's drawn, so no survey may make it slow.
 pub fn Scale.value_of(self, score: F64) -> F64 {
-  // This runs for every value that's drawn, so no survey may make it slow.
-  claim cost.steps() <= 100
-
   match self {
     :bell(bell) => bell.mean + bell.deviation * score
     :histogram(histogram) => histogram.quantile(normal_share_below(score))

@@ -7,15 +7,19 @@ import randomfield {
 import unix
 
 fn main() {
-  check_cells_in_a_crowd()
+  // The crowd's values are above the others, below them, between two of them, or all equal.
+  for (lowest, step) in [(50.0, 1e-4), (-50.0, 1e-4), (5.00001, 1e-10), (5.0, 0.0)] {
+    check_cells_in_a_crowd(lowest, step)
+  }
+
   check_octants_on_a_flat_grid()
 }
 
-fn check_cells_in_a_crowd() {
-  even = readings_on(nodes(400, 250, 0.0, 10.0, 10.0), 0.0)
-  crowd = readings_on(nodes(400, 250, 1.0, 1.0 / 80.0, 1.0 / 50.0), 50.0)
+fn check_cells_in_a_crowd(lowest: F64, step: F64) {
+  even = readings_on(nodes(400, 250, 0.0, 10.0, 10.0), 0.0, 1e-4)
+  crowd = readings_on(nodes(400, 250, 1.0, 1.0 / 80.0, 1.0 / 50.0), lowest, step)
   targets = nodes(200, 200, 1.001, 1.0 / 40.0, 1.0 / 40.0)
-  field = field_of(even + crowd, targets, :like_measurements(0.0, 100.0), 10.0)
+  field = field_of(even + crowd, targets, :like_measurements(min(lowest, 0.0), 100.0), 10.0)
 
   (plain, with_cells) = seconds_for_each(field, field.with_cell_size(10.0), 100, 3)
   Console.print("Drawing took {plain} seconds without a cell size, and {with_cells} with one.")
@@ -51,8 +55,8 @@ fn nodes(columns: Int, rows: Int, start: F64, x_step: F64, y_step: F64) -> List<
   Grid { columns, rows, origin: Point { x: start, y: start }, x_step, y_step }.points()
 }
 
-fn readings_on(points: [Point], lowest: F64) -> List<Measurement> {
-  List.filled_by(points.size, i => Measurement { at: points[i], value: lowest + F64(i) / 1e4 })
+fn readings_on(points: [Point], lowest: F64, step: F64) -> List<Measurement> {
+  List.filled_by(points.size, i => Measurement { at: points[i], value: lowest + F64(i) * step })
 }
 
 // Other scripts run beside this one, so the two fields take turns, and each keeps its best time.
