@@ -2,12 +2,11 @@
 // from those readings are over each threshold as often as the readings were.
 
 import random
-import randomfield { Ellipsoid, Field, Grid, Measurement, NonDetect, Search, Structure, Variogram }
+import randomfield { Grid, Measurement, NonDetect }
+import /tests/helpers { share_over, spherical_field }
 
 const grid = Grid { columns: 120, rows: 120 }
-const range = Ellipsoid.sphere(20.0)
-const variogram = Variogram { structures: [Structure { shape: :spherical, sill: 1.0, range }] }
-const search = Search { within: range }
+const range = 20.0
 const truth_count = 8
 
 fn main() {
@@ -20,7 +19,7 @@ fn main() {
 fn check_survey(non_detect_count: Size) {
   var rng = random.new(1), over_limit = 0.0, over_top_tenth = 0.0
   points = grid.points()
-  truths = Field.new([], points, :normal(0.0), variogram, search).draw(truth_count, edit rng)
+  truths = spherical_field([], [], points, :normal(0.0), range).draw(truth_count, edit rng)
   for truth in truths.surfaces {
     all = List.filled_by(points.size, i => Measurement { at: points[i], value: truth[i].exp() })
     readings = rng.sample(all, 360).sorted_by(reading => reading.value)
@@ -29,26 +28,22 @@ fn check_survey(non_detect_count: Size) {
 
     non_detects = readings[..non_detect_count].map(reading => NonDetect { at: reading.at, limit })
     highest = 2.0 * readings[359].value
-    values = Field.with_non_detects(
-      readings[non_detect_count..],
+    measurements = readings[non_detect_count..]
+    values = spherical_field(
+      measurements,
       non_detects,
       points,
       :like_measurements(0.0, highest),
-      variogram,
-      search,
+      range,
     )
       .draw(40, edit rng, surfaces_per_path: 5).surfaces
       .flatten()
-    over_limit += percent_over(values, limit) / F64(truth_count)
-    over_top_tenth += percent_over(values, top_tenth) / F64(truth_count)
+    over_limit += 100.0 * share_over(values, limit) / F64(truth_count)
+    over_top_tenth += 100.0 * share_over(values, top_tenth) / F64(truth_count)
   }
 
   Console.print("{over_limit}% are over the limit, and {over_top_tenth}% are in the top tenth.")
   if not (18.5 <= over_limit <= 21.5 and 9.0 <= over_top_tenth <= 11.0) {
     panic("the surfaces aren't over the thresholds as often as the readings")
   }
-}
-
-fn percent_over(values: [F64], threshold: F64) -> F64 {
-  100.0 * F64(values.count(value => value > threshold)) / F64(values.size)
 }

@@ -3,9 +3,8 @@
 // of a very large survey.
 
 import random
-import randomfield {
-  Ellipsoid, Field, Grid, Measurement, Point, RandomNumbers, Search, Structure, Variogram,
-}
+import randomfield { Field, Grid, Measurement, Point }
+import /tests/helpers { share_over, spherical_field, surface_from }
 
 const spacing = 10
 const grid = Grid { columns: 8 * spacing, rows: 8 * spacing }
@@ -32,21 +31,15 @@ fn main() {
 // cells of one and two spacings.
 data Percents { actual: F64 = 0.0, plain: F64 = 0.0, with_cells: [F64; 2] = [0.0, 0.0] }
 
-fn model(radius: F64) -> (Variogram, Search) {
-  range = Ellipsoid.sphere(radius)
-  structure = Structure { shape: :spherical, sill: 1.0, range }
-  (Variogram { structures: [structure] }, Search { within: range })
-}
-
 fn percents_for(range: F64) -> Percents {
   var rng = random.new(1), mean = Percents {}
-  (points, (variogram, search)) = (grid.points(), model(range))
-  truths = Field.new([], points, :normal(0.0), variogram, search).draw(truth_count, edit rng)
+  points = grid.points()
+  truths = spherical_field([], [], points, :normal(0.0), range).draw(truth_count, edit rng)
   for scores in truths.surfaces {
     truth = scores.map(score => score.exp())
     readings = sampled_nodes(truth).map(i => Measurement { at: points[i], value: truth[i] })
-    var field = Field.new(readings, points, :like_measurements(0.0, 200.0), variogram, search)
-    mean.actual += percent_over(truth) / F64(truth_count)
+    var field = spherical_field(readings, [], points, :like_measurements(0.0, 200.0), range)
+    mean.actual += 100.0 * share_over(truth, threshold) / F64(truth_count)
     mean.plain += percent_drawn_over(field, edit rng) / F64(truth_count)
     for i, edit percent in mean.with_cells {
       field = field.with_cell_size(F64((i + 1) * spacing))
@@ -66,11 +59,7 @@ fn sampled_nodes(truth: [F64]) -> List<Int> {
 }
 
 fn percent_drawn_over(field: Field, edit rng: random.Rng) -> F64 {
-  percent_over(field.draw(20, edit rng, surfaces_per_path: 5).surfaces.flatten())
-}
-
-fn percent_over(values: [F64]) -> F64 {
-  100.0 * F64(values.count(value => value > threshold)) / F64(values.size)
+  100.0 * share_over(field.draw(20, edit rng, surfaces_per_path: 5).surfaces.flatten(), threshold)
 }
 
 // Half of the readings have a cell each, and values spread evenly from 0 to 1. The other half are
@@ -87,9 +76,8 @@ fn check_large_survey() {
     value: 50.0 + F64(i) / F64(half),
   })
 
-  (far_off, (variogram, search)) = ([Point { x: -1000.0 }], model(10.0))
-  median = Field.new(alone + crowd, far_off, :like_measurements(0.0, 100.0), variogram, search)
-    .with_cell_size(10.0)
-    .draw_from([RandomNumbers { order: [0], normals: [0.0] }]).surfaces[0][0]
+  far_off = [Point { x: -1000.0 }]
+  field = spherical_field(alone + crowd, [], far_off, :like_measurements(0.0, 100.0))
+  median = surface_from(field.with_cell_size(10.0), [0], [0.0])[0]
   if not median.is_near(0.5, 1e-5) { panic("the crowd moved the median to {median}") }
 }

@@ -1,7 +1,8 @@
 // Draws on a large grid with real threads, which ordinary tests don't get.
 
 import random
-import randomfield { Ellipsoid, Field, Grid, Measurement, Search, Structure, Variogram }
+import randomfield { Ellipsoid, Field, Grid, Measurement, Search }
+import /tests/helpers { one_structure }
 
 const grid = Grid { columns: 100, rows: 100, layers: 10 }
 const measured_every = 997
@@ -12,7 +13,7 @@ fn main() {
   readings =
     List.filled_by(100, i => Measurement { at: targets[i * measured_every], value: rng.normal() })
   range = Ellipsoid { major: 12.0, minor: 6.0, vertical: 3.0, azimuth: 30.0, dip: 10.0 }
-  variogram = Variogram { structures: [Structure { shape: :spherical, sill: 1.0, range }] }
+  variogram = one_structure(:spherical, 1.0, range)
   field = Field.new(readings, targets, :normal(0.0), variogram, Search { within: range })
 
   var together = random.new(2), alone = random.new(2)

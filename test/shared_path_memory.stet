@@ -1,15 +1,10 @@
 // Checks that memory doesn't grow with the measurements times the surfaces.
 
 import random
-import randomfield {
-  Ellipsoid, Field, Grid, Measurement, NonDetect, Point, RandomNumbers, Search, Structure,
-  Variogram,
-}
+import randomfield { Grid, Measurement, NonDetect, Point, RandomNumbers }
 import unix
+import /tests/helpers { spherical_field }
 
-const range = Ellipsoid.sphere(10.0)
-const variogram = Variogram { structures: [Structure { shape: :spherical, sill: 1.0, range }] }
-const search = Search { within: range }
 const max_bytes = 500_000_000
 
 fn main() {
@@ -19,7 +14,7 @@ fn main() {
   check_each_kind_of_draw(readings)
 
   targets = List.filled_by(10, i => Point { x: F64(i) + 0.5, y: 0.5 })
-  total = Field.new(readings, targets, :normal(0.0), variogram, search)
+  total = spherical_field(readings, [], targets)
     .draw(4000, edit rng, surfaces_per_path: 1000).surfaces
     .sum(surface => surface.sum())
   if not total.is_near(-2845.700755919632, 1e-9) { panic("the surfaces changed") }
@@ -35,15 +30,9 @@ fn check_each_kind_of_draw(readings: [Measurement]) {
   targets = rng.sample(readings, 20).flat_map(each => [each.at, Point { ..each.at, z: 0.5 }])
   non_detects = [NonDetect { at: targets[1], limit: 0.0 }]
   fields = [
-    Field.new(readings, targets, :normal(0.0), variogram, search),
-    Field.with_non_detects(
-      readings,
-      non_detects,
-      targets,
-      :like_measurements(-9.0, 9.0),
-      variogram,
-      search,
-    ).with_cell_size(7.0),
+    spherical_field(readings, [], targets),
+    spherical_field(readings, non_detects, targets, :like_measurements(-9.0, 9.0))
+      .with_cell_size(7.0),
   ]
 
   supplied = List.filled_by(count, _ => RandomNumbers {

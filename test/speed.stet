@@ -1,10 +1,9 @@
 // Checks how much longer a cell size or a limit for each octant makes drawing take.
 
 import random
-import randomfield {
-  Distribution, Ellipsoid, Field, Grid, Measurement, Point, Search, Structure, Variogram,
-}
+import randomfield { Field, Grid, Measurement, Point }
 import unix
+import /tests/helpers { spherical_field }
 
 fn main() {
   // The crowd's values are above the others, below them, between two of them, or all equal.
@@ -19,7 +18,7 @@ fn check_cells_in_a_crowd(lowest: F64, step: F64) {
   even = readings_on(nodes(400, 250, 0.0, 10.0, 10.0), 0.0, 1e-4)
   crowd = readings_on(nodes(400, 250, 1.0, 1.0 / 80.0, 1.0 / 50.0), lowest, step)
   targets = nodes(200, 200, 1.001, 1.0 / 40.0, 1.0 / 40.0)
-  field = field_of(even + crowd, targets, :like_measurements(min(lowest, 0.0), 100.0), 10.0)
+  field = spherical_field(even + crowd, [], targets, :like_measurements(min(lowest, 0.0), 100.0))
 
   (plain, with_cells) = seconds_for_each(field, field.with_cell_size(10.0), 100, 3)
   Console.print("Drawing took {plain} seconds without a cell size, and {with_cells} with one.")
@@ -34,21 +33,10 @@ fn check_octants_on_a_flat_grid() {
     value: rng.normal(),
   })
 
-  field = field_of(readings, nodes(1000, 1000, 0.0, 1.0, 1.0), :normal(0.0), 50.0)
+  field = spherical_field(readings, [], nodes(1000, 1000, 0.0, 1.0, 1.0), :normal(0.0), 50.0)
   (plain, limited) = seconds_for_each(field, field.with_max_per_octant(3), 1, 1)
   Console.print("Drawing took {plain} seconds with no limit for an octant, and {limited} with one.")
   if limited > 3.0 * plain { panic("a limit made drawing take over three times as long") }
-}
-
-fn field_of(
-  readings: [Measurement],
-  targets: [Point],
-  distribution: Distribution,
-  radius: F64,
-) -> Field {
-  range = Ellipsoid.sphere(radius)
-  variogram = Variogram { structures: [Structure { shape: :spherical, sill: 1.0, range }] }
-  Field.new(readings, targets, distribution, variogram, Search { within: range })
 }
 
 fn nodes(columns: Int, rows: Int, start: F64, x_step: F64, y_step: F64) -> List<Point> {

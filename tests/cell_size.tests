@@ -1,16 +1,12 @@
 // Small surveys with a cell size, whose figures are known.
 
-import randomfield { Distribution, Field, Measurement, NonDetect, Point, RandomNumbers }
-import ./helpers { below, reading, share_over, simple, values_by_target, within }
+import randomfield { Field, Measurement, NonDetect, Point, RandomNumbers }
+import ./helpers { below, reading, share_over, spherical_field, values_by_target }
 
-fn survey(
-  readings: [Measurement],
-  non_detects: [NonDetect] = [],
-  x: F64 = 10_000.0,
-  distribution: Distribution = :like_measurements(0.0, 100.0),
-) -> Field {
-  (targets, variogram) = ([Point { x }], simple(:spherical, 1.0, 10.0))
-  Field.with_non_detects(readings, non_detects, targets, distribution, variogram, within(10.0))
+const far_off = 10_000.0
+
+fn lone_target(readings: [Measurement], non_detects: [NonDetect] = [], x: F64 = far_off) -> Field {
+  spherical_field(readings, non_detects, [Point { x }], :like_measurements(0.0, 100.0))
 }
 
 const usual_normals = [-0.5, 0.5, 1.0]
@@ -40,19 +36,20 @@ const with_cells: List<F64> = [3.7025, 18.0621, 30.721]
 const without_cells: List<F64> = [6.5976, 29.5731, 37.0672]
 
 test "readings that share a cell count for less, but are still neighbors and still honored" {
-  expect rounded(survey(crowded()).with_cell_size(50.0)) == with_cells
-  expect rounded(survey(crowded(), x: 214.0).with_cell_size(50.0)) == [26.9424, 39.4815, 68.7048]
-  expect drawn(survey(crowded(), x: 211.0).with_cell_size(50.0)) == [30.0, 30.0, 30.0]
+  expect rounded(lone_target(crowded()).with_cell_size(50.0)) == with_cells
+  expect rounded(lone_target(crowded(), x: 214.0).with_cell_size(50.0))
+    == [26.9424, 39.4815, 68.7048]
+  expect drawn(lone_target(crowded(), x: 211.0).with_cell_size(50.0)) == [30.0, 30.0, 30.0]
 }
 
 test "cells change nothing if each reading is alone, or if they're all together" {
-  field = survey(crowded())
+  field = lone_target(crowded())
   expect rounded(field) == without_cells
   expect drawn(field.with_cell_size(each(1e-50, 0.25, 1e6, 1e50))) == drawn(field)
 }
 
 test "a second cell size replaces the first" {
-  expect rounded(survey(crowded()).with_cell_size(50.0).with_cell_size(0.25)) == without_cells
+  expect rounded(lone_target(crowded()).with_cell_size(50.0).with_cell_size(0.25)) == without_cells
 }
 
 test "cells are cubes" {
@@ -60,12 +57,12 @@ test "cells are cubes" {
   var readings = crowded()
   readings[3].at = Point { x: 210.0, y: apart }
   readings[4].at = Point { x: 210.0, z: apart }
-  expect rounded(survey(readings).with_cell_size(50.0)) == expected
+  expect rounded(lone_target(readings).with_cell_size(50.0)) == expected
 }
 
 fn censored(x: F64) -> Field {
   readings = [reading(0.0, 3.0), reading(110.0, 8.0), reading(210.0, 20.0)]
-  survey(readings, [below(211.0, 1.0), below(310.0, 5.0)], x).with_cell_size(50.0)
+  lone_target(readings, [below(211.0, 1.0), below(310.0, 5.0)], x).with_cell_size(50.0)
 }
 
 test "non-detects share cells too, and add their shares below their limits" {
@@ -83,18 +80,18 @@ test "equal measurements pool their shares, whichever was listed first" {
   var readings = crowded()
   readings[2].value = 6.0
   if each(false, true) { readings.reverse() }
-  expect rounded(survey(readings).with_cell_size(50.0)) == [4.0429, 9.5706, 30.721]
+  expect rounded(lone_target(readings).with_cell_size(50.0)) == [4.0429, 9.5706, 30.721]
 }
 
 test "each location counts once in its cell" {
-  field = survey(crowded() + [reading(211.0, 30.0)], [below(110.0, 50.0)])
+  field = lone_target(crowded() + [reading(211.0, 30.0)], [below(110.0, 50.0)])
   expect rounded(field.with_cell_size(50.0)) == with_cells
 }
 
 test "a cell size is refused if it's out of range, or comes with the normal distribution" {
   bad = each(0.0, -50.0, 1e51, F64.nan(), F64.infinity(), 1e-50.nextafter(0.0))
-  expect survey(crowded()).with_cell_size(bad) fails :bad_cell_size
+  expect lone_target(crowded()).with_cell_size(bad) fails :bad_cell_size
 
-  normal = survey(crowded(), distribution: :normal(0.0))
+  normal = spherical_field(crowded(), [], [Point { x: far_off }], :normal(0.0))
   expect normal.with_cell_size(each(50.0, bad)) fails :cell_size_without_histogram
 }

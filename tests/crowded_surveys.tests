@@ -2,7 +2,7 @@
 
 import random
 import randomfield { Field, Measurement, NonDetect, Point, RandomNumbers }
-import ./helpers { simple, values_by_target, within }
+import ./helpers { spherical_field, values_by_target }
 
 data Survey { measurements: List<Measurement>, non_detects: List<NonDetect>, cell_size: F64 }
 
@@ -19,14 +19,9 @@ fn any_survey(edit rng: random.Rng) -> Survey {
 }
 
 fn field_of(survey: Survey, targets: [Point]) -> Field {
-  Field.with_non_detects(
-    survey.measurements,
-    survey.non_detects,
-    targets,
-    :like_measurements(0.0, 10.0),
-    simple(:spherical, 1.0, 3.0),
-    within(3.0),
-  ).with_cell_size(survey.cell_size)
+  Survey { measurements, non_detects, cell_size } = survey
+  spherical_field(measurements, non_detects, targets, :like_measurements(0.0, 10.0), range: 3.0)
+    .with_cell_size(cell_size)
 }
 
 // Returns values from all along the histogram, which are drawn at a target with no neighbors.

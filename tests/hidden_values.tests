@@ -4,7 +4,9 @@ import random
 import randomfield {
   Ellipsoid, Field, Grid, Measurement, NonDetect, Point, RandomNumbers, Search, Shape, Variogram,
 }
-import ./helpers { below, deviation_of, mean_of, reading, simple, values_by_target, within }
+import ./helpers {
+  below, deviation_of, mean_of, reading, simple, spherical_field, values_by_target, within,
+}
 
 // A sill of 3 with a range of 10, and a nugget of 0.03.
 fn covariance(shape: Shape, a: Point, b: Point) -> F64 {
@@ -72,14 +74,7 @@ test "surfaces vary like exact ones that happen to keep to the limits" {
 // measurement of 1.5 with a correlation of 0.704, one value that's at most 0 has these figures.
 test "a tight cluster of non-detects acts as its lowest one would" {
   non_detects = List.filled_by(30, i => below(F64(i) * 1e-6, if i == 17 { 0.0 } else { 3.0 }))
-  field = Field.with_non_detects(
-    [reading(2.0, 1.5)],
-    non_detects,
-    [Point { x: 0.0 }],
-    :normal(0.0),
-    simple(:spherical, 1.0, 10.0),
-    within(10.0),
-  )
+  field = spherical_field([reading(2.0, 1.5)], non_detects, [Point { x: 0.0 }])
   values = values_by_target(field, 1000)[0]
   expect mean_of(values).is_near(-0.313, 0.04) and deviation_of(values).is_near(0.276, 0.04)
 }

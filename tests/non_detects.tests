@@ -1,18 +1,8 @@
 // Small surveys with non-detects, whose figures are known.
 
-import randomfield { Distribution, Field, Measurement, NonDetect, Point, RandomNumbers }
+import randomfield { Field, NonDetect, Point, RandomNumbers }
 import ./helpers {
-  below, deviation_of, mean_of, reading, share_over, simple, values_by_target, within,
-}
-
-fn survey(
-  readings: [Measurement],
-  non_detects: [NonDetect],
-  xs: [F64],
-  distribution: Distribution = :normal(0.0),
-) -> Field {
-  (targets, variogram) = (xs.map(x => Point { x }), simple(:spherical, 1.0, 10.0))
-  Field.with_non_detects(readings, non_detects, targets, distribution, variogram, within(10.0))
+  below, deviation_of, mean_of, on_x_axis, reading, share_over, spherical_field, values_by_target,
 }
 
 const count = 20_000
@@ -25,7 +15,7 @@ fn has_share_over(values: [F64], threshold: F64, share: F64) -> Bool {
 
 test "a non-detect lowers the values around it, and the lower of two limits stands" {
   non_detects: List<NonDetect> = each([below(0.0, 0.0)], [below(0.0, 5.0), below(0.0, 0.0)])
-  at = values_by_target(survey([], non_detects, [0.0, 2.0, 50.0]), count)
+  at = values_by_target(spherical_field([], non_detects, on_x_axis([0.0, 2.0, 50.0])), count)
   expect has_mean(at[0], -0.798) and has_mean(at[1], -0.562) and has_mean(at[2], 0.0)
   expect deviation_of(at[0]).is_near(0.603, 0.03)
   expect share_over(at[0], 0.0) == 0.0
@@ -33,14 +23,18 @@ test "a non-detect lowers the values around it, and the lower of two limits stan
 }
 
 test "a non-detect counts even if no target lies there" {
-  at = values_by_target(survey([], [below(0.0, 0.0)], [2.0]), count)
+  at = values_by_target(spherical_field([], [below(0.0, 0.0)], on_x_axis([2.0])), count)
   expect has_mean(at[0], -0.562) and has_share_over(at[0], 0.0, 0.251)
 }
 
 fn two_limits(shift: F64, is_reversed: Bool) -> Field {
   var non_detects = [below(shift, 1.0), below(shift + 1.0, -0.5)]
   if is_reversed { non_detects.reverse() }
-  survey([reading(shift + 4.0, 1.5)], non_detects, [shift, shift + 1.0, shift + 2.0])
+  spherical_field([reading(shift + 4.0, 1.5)], non_detects, on_x_axis([
+    shift,
+    shift + 1.0,
+    shift + 2.0,
+  ]))
 }
 
 test "hidden values follow all of the readings together, whichever was listed first" {
@@ -62,7 +56,7 @@ test "moving the survey leaves its surfaces the same" {
 fn skewed(further: [NonDetect], x: F64) -> Field {
   readings = [reading(0.0, 3.0), reading(100.0, 8.0), reading(200.0, 20.0)]
   non_detects = [below(300.0, 1.0), below(400.0, 5.0)] + further
-  survey(readings, non_detects, [x], :like_measurements(0.0, 100.0))
+  spherical_field(readings, non_detects, on_x_axis([x]), :like_measurements(0.0, 100.0))
 }
 
 test "far from the readings, values follow the histogram" {
@@ -83,13 +77,11 @@ test "a hidden value follows the histogram below its limit" {
 // Has 79 non-detects with a limit of 5, `hot_count` measurements over that, and one more at -50.
 fn mostly_non_detects(hot_count: Size, one_more: F64, target: Point) -> Field {
   hot = List.filled_by(hot_count, i => reading(50.0 * F64(i), 10.0 + 4.0 * F64(i)))
-  Field.with_non_detects(
+  spherical_field(
     hot + [reading(-50.0, one_more)],
     List.filled_by(79, i => NonDetect { at: Point { x: 50.0 * F64(i), y: 50.0 }, limit: 5.0 }),
     [target],
     :like_measurements(0.0, 100.0),
-    simple(:spherical, 1.0, 10.0),
-    within(10.0),
   )
 }
 
@@ -120,8 +112,12 @@ test "if every reading is below a limit, values are seldom over it" {
 }
 
 test "a limit can be minute beside the measurements" {
-  field =
-    survey([reading(0.0, 1e49)], [below(100.0, 1e-300)], [10_000.0], :like_measurements(0.0, 1e50))
+  field = spherical_field(
+    [reading(0.0, 1e49)],
+    [below(100.0, 1e-300)],
+    on_x_axis([10_000.0]),
+    :like_measurements(0.0, 1e50),
+  )
   supplied = [-1.0, 0.0, 1.0].map(normal => RandomNumbers { order: [0], normals: [normal] })
   expect 0.0 <= field.draw_from(supplied, [1, 2, 3]).surfaces[0][0] <= 1e-300
 }
@@ -130,19 +126,22 @@ test "a histogram needs a measurement, and bounds that hold every limit" {
   outside = below(each(500.0, 400.0, 0.0), 101.0)
   expect skewed([outside], 0.0) fails :limit_out_of_bounds(2)
   expect skewed([below(500.0, 0.0)], 0.0) fails :limit_out_of_bounds(2)
-  expect survey([], [below(0.0, 5.0)], [], :like_measurements(0.0, 9.0)) fails :no_measurements
+
+  non_detects = [below(0.0, 5.0)]
+  expect spherical_field([], non_detects, [], :like_measurements(0.0, 9.0)) fails :no_measurements
 }
 
 test "a measurement above a limit is refused, and one at the limit stands" {
-  expect survey([reading(0.0, 6.0)], [below(0.0, 5.0)], [0.0]) fails :measurement_above_limit(0, 0)
-  expect survey([], [below(0.0, F64.nan())], [0.0]) fails :bad_non_detect(0)
+  (limits, targets) = ([below(0.0, 5.0)], on_x_axis([0.0]))
+  expect spherical_field([reading(0.0, 6.0)], limits, targets) fails :measurement_above_limit(0, 0)
+  expect spherical_field([], [below(0.0, F64.nan())], targets) fails :bad_non_detect(0)
 
-  field = survey([reading(0.0, 5.0)], [below(0.0, 5.0)], [0.0])
+  field = spherical_field([reading(0.0, 5.0)], limits, targets)
   expect values_by_target(field, count)[0].all(value => value == 5.0)
 }
 
 test "a limit far out in the tail is honored" {
-  at = values_by_target(survey([], [below(0.0, -40.0)], [0.0, 2.0]), count)
+  at = values_by_target(spherical_field([], [below(0.0, -40.0)], on_x_axis([0.0, 2.0])), count)
   expect at[0].all(value => -41.0 <= value <= -40.0)
   expect has_mean(at[1], -28.18)
 }

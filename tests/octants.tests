@@ -1,7 +1,7 @@
 // Small surveys with a limit on the neighbors from each octant, whose figures are known.
 
-import randomfield { Ellipsoid, Field, Measurement, NonDetect, Point, Search }
-import ./helpers { below, reading, share_over, simple, surface_from, values_by_target, within }
+import randomfield { Field, Measurement, NonDetect, Point }
+import ./helpers { below, reading, share_over, spherical_field, surface_from, values_by_target }
 
 fn value_for(field: Field, normal: F64) -> F64 { surface_from(field, [0], [normal])[0].round_to(4) }
 
@@ -11,7 +11,7 @@ fn borehole(x: F64, value: F64) -> List<Measurement> {
 
 fn between_boreholes(x: F64) -> Field {
   (readings, targets) = (borehole(0.0, -1.0) + borehole(10.0, 3.0), [Point { x, z: 1.5 }])
-  Field.new(readings, targets, :normal(0.0), simple(:spherical, 1.0, 40.0), within(40.0))
+  spherical_field(readings, [], targets, range: 40.0)
 }
 
 test "with a limit for each octant, one borehole doesn't hide another" {
@@ -53,9 +53,7 @@ fn at_origin(
   non_detects: [NonDetect] = [],
   max_neighbors: Int = 24,
 ) -> Field {
-  (targets, variogram) = ([Point { x: 0.0 }], simple(:spherical, 1.0, 10.0))
-  search = Search { within: Ellipsoid.sphere(10.0), max_neighbors }
-  Field.with_non_detects(readings, non_detects, targets, :normal(0.0), variogram, search)
+  spherical_field(readings, non_detects, [Point { x: 0.0 }], max_neighbors: max_neighbors)
 }
 
 test "either zero counts as positive, and an empty octant takes nothing from outside the search" {
@@ -84,13 +82,7 @@ test "a hidden value is fitted to just what the octants keep" {
 }
 
 test "a limit and a cell size both count, whichever is given first" {
-  field = Field.new(
-    around_origin(),
-    [Point { x: 0.0 }],
-    :like_measurements(-5.0, 10.0),
-    simple(:spherical, 1.0, 10.0),
-    within(10.0),
-  )
+  field = spherical_field(around_origin(), [], [Point { x: 0.0 }], :like_measurements(-5.0, 10.0))
   both = value_for(field.with_cell_size(8.0).with_max_per_octant(1), 0.0)
   expect value_for(field.with_max_per_octant(1).with_cell_size(8.0), 0.0) == both
   expect value_for(field.with_cell_size(8.0), 0.0) != both

@@ -1,20 +1,41 @@
+// What the tests here and the scripts in test/ share. A script can't import a .tests file.
+
 import random
 import randomfield {
-  Ellipsoid, Field, Measurement, NonDetect, Point, RandomNumbers, Search, Shape, Structure,
-  Variogram,
+  Distribution, Ellipsoid, Field, Measurement, NonDetect, Point, RandomNumbers, Search, Shape,
+  Structure, Variogram,
 }
 
 pub fn reading(x: F64, value: F64) -> Measurement { Measurement { at: Point { x }, value } }
 
 pub fn below(x: F64, limit: F64) -> NonDetect { NonDetect { at: Point { x }, limit } }
 
+pub fn on_x_axis(xs: [F64]) -> List<Point> { xs.map(x => Point { x }) }
+
 pub fn line(size: Size) -> List<Point> { List.filled_by(size, x => Point { x: F64(x) }) }
 
+pub fn one_structure(shape: Shape, sill: F64, range: Ellipsoid) -> Variogram {
+  Variogram { structures: [Structure { shape, sill, range }] }
+}
+
 pub fn simple(shape: Shape, sill: F64, range: F64) -> Variogram {
-  Variogram { structures: [Structure { shape, sill, range: Ellipsoid.sphere(range) }] }
+  one_structure(shape, sill, Ellipsoid.sphere(range))
 }
 
 pub fn within(radius: F64) -> Search { Search { within: Ellipsoid.sphere(radius) } }
+
+// Has one spherical structure with a sill of 1, and searches as far as its range.
+pub fn spherical_field(
+  measurements: [Measurement],
+  non_detects: [NonDetect],
+  targets: [Point],
+  distribution: Distribution = :normal(0.0),
+  range: F64 = 10.0,
+  max_neighbors: Int = 24,
+) -> Field {
+  (variogram, search) = (simple(:spherical, 1.0, range), Search { ..within(range), max_neighbors })
+  Field.with_non_detects(measurements, non_detects, targets, distribution, variogram, search)
+}
 
 pub fn surface_from(field: Field, order: [Int], normals: [F64]) -> List<F64> {
   field.draw_from([RandomNumbers { order, normals }]).surfaces[0]
