@@ -3,7 +3,7 @@
 import random
 import randomfield { Grid, Measurement, NonDetect, Point, RandomNumbers }
 import unix
-import /tests/helpers { spherical_field }
+import /tests/helpers { listed_order, spherical_field }
 
 const max_bytes = 500_000_000
 
@@ -36,7 +36,7 @@ fn check_each_kind_of_draw(readings: [Measurement]) {
   ]
 
   supplied = List.filled_by(count, _ => RandomNumbers {
-    order: List.filled_by(targets.size, target => target),
+    order: listed_order(targets.size),
     normals: targets.map(_ => rng.normal()),
   })
 

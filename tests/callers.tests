@@ -3,27 +3,16 @@
 
 import random
 import randomfield {
-  CellSizeRefusal, Distribution, Ellipsoid, Field, Grid, Measurement, NonDetect, NonDetectRefusal,
-  Point, RandomNumbers, Refusal, Search, Structure, Variogram,
+  CellSizeRefusal, Distribution, Ellipsoid, Field, Measurement, NonDetect, NonDetectRefusal, Point,
+  RandomNumbers, Refusal, Search,
 }
-
-fn readme_field() -> Field fails Refusal {
-  measurements = [
-    Measurement { at: Point { x: 5.0, y: 5.0 }, value: 12.5 },
-    Measurement { at: Point { x: 30.0, y: 20.0 }, value: 7.0 },
-  ]
-  range = Ellipsoid.ellipse(25.0, 10.0, 45.0)
-  variogram = Variogram { structures: [Structure { shape: :spherical, sill: 4.0, range }] }
-  Field.new(measurements, grid.points(), :normal(10.0), variogram, Search { within: range })
-}
-
-const grid = Grid { columns: 40, rows: 30 }
+import ./helpers { readme_field, readme_grid, spherical_field }
 
 test "README.md's first example prints 12.5 and 65" {
   var rng = random.new(1)
   ensemble = readme_field().draw(100, edit rng)
-  expect ensemble.surfaces[0][grid.index(5, 5)] == 12.5
-  expect ensemble.exceedance_counts(11.0)[grid.index(8, 8)] == 65
+  expect ensemble.surfaces[0][readme_grid.index(5, 5)] == 12.5
+  expect ensemble.exceedance_counts(11.0)[readme_grid.index(8, 8)] == 65
 }
 
 // This names every field and every case, so it stops building if either type gains one.
@@ -55,17 +44,14 @@ fn readme_field_with_non_detects(distribution: Distribution) -> Field
     NonDetect { at: Point { x: 30.0, y: 20.0 }, limit: 5.0 },
     NonDetect { at: Point { x: 10.0, y: 25.0 }, limit: 2.0 },
   ]
-  range = Ellipsoid.sphere(20.0)
-  variogram = Variogram { structures: [Structure { shape: :spherical, sill: 1.0, range }] }
-  search = Search { within: range }
-  Field.with_non_detects(measurements, non_detects, grid.points(), distribution, variogram, search)
+  spherical_field(measurements, non_detects, readme_grid.points(), distribution, range: 20.0)
 }
 
 test "README.md's second example prints 0 and 25" {
   var rng = random.new(1)
   field = readme_field_with_non_detects(:like_measurements(0.0, 100.0))
   counts = field.draw(100, edit rng).exceedance_counts(5.0)
-  expect counts[grid.index(20, 10)] == 0 and counts[grid.index(17, 9)] == 25
+  expect counts[readme_grid.index(20, 10)] == 0 and counts[readme_grid.index(17, 9)] == 25
 }
 
 // This stops building if either type gains a case, or a case gains a number.

@@ -2,7 +2,7 @@
 
 import random
 import randomfield { Field, Measurement, NonDetect, Point, RandomNumbers }
-import ./helpers { spherical_field, values_by_target }
+import ./helpers { listed_order, spherical_field, values_by_target }
 
 data Survey { measurements: List<Measurement>, non_detects: List<NonDetect>, cell_size: F64 }
 
@@ -28,7 +28,7 @@ fn field_of(survey: Survey, targets: [Point]) -> Field {
 fn far_off_values(survey: Survey, other_targets: [Point] = []) -> List<F64> {
   targets = [Point { x: 1000.0 }] + other_targets
   supplied = List.filled_by(9, i => RandomNumbers {
-    order: List.filled_by(targets.size, target => target),
+    order: listed_order(targets.size),
     normals: List.filled(targets.size, F64(i - 4) / 2.0),
   })
 

@@ -2,8 +2,8 @@
 
 import random
 import randomfield {
-  Distribution, Ellipsoid, Field, Measurement, NonDetect, Point, RandomNumbers, Search, Shape,
-  Structure, Variogram,
+  Distribution, Ellipsoid, Field, Grid, Measurement, NonDetect, Point, RandomNumbers, Refusal,
+  Search, Shape, Structure, Variogram,
 }
 
 pub fn reading(x: F64, value: F64) -> Measurement { Measurement { at: Point { x }, value } }
@@ -35,6 +35,35 @@ pub fn spherical_field(
 ) -> Field {
   (variogram, search) = (simple(:spherical, 1.0, range), Search { ..within(range), max_neighbors })
   Field.with_non_detects(measurements, non_detects, targets, distribution, variogram, search)
+}
+
+pub const readme_grid = Grid { columns: 40, rows: 30 }
+
+// The field of README.md's first example, with the whole survey moved to this origin.
+pub fn readme_field(origin: Point = Point { x: 0.0 }) -> Field fails Refusal {
+  measurements = [
+    Measurement { at: Point { ..origin, x: origin.x + 5.0, y: origin.y + 5.0 }, value: 12.5 },
+    Measurement { at: Point { ..origin, x: origin.x + 30.0, y: origin.y + 20.0 }, value: 7.0 },
+  ]
+  targets = Grid { ..readme_grid, origin }.points()
+  range = Ellipsoid.ellipse(25.0, 10.0, 45.0)
+  variogram = one_structure(:spherical, 4.0, range)
+  Field.new(measurements, targets, :normal(10.0), variogram, Search { within: range })
+}
+
+pub fn listed_order(target_count: Size) -> List<Int> {
+  List.filled_by(target_count, target => target)
+}
+
+pub fn shuffled_order(target_count: Size, edit rng: random.Rng) -> List<Int> {
+  var order = listed_order(target_count)
+  rng.shuffle(edit order)
+  order
+}
+
+pub fn any_numbers(target_count: Size, edit rng: random.Rng) -> RandomNumbers {
+  order = shuffled_order(target_count, edit rng)
+  RandomNumbers { order, normals: List.filled_by(target_count, _ => rng.normal()) }
 }
 
 pub fn surface_from(field: Field, order: [Int], normals: [F64]) -> List<F64> {

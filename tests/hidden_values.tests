@@ -5,7 +5,8 @@ import randomfield {
   Ellipsoid, Field, Grid, Measurement, NonDetect, Point, RandomNumbers, Search, Shape, Variogram,
 }
 import ./helpers {
-  below, deviation_of, mean_of, reading, simple, spherical_field, values_by_target, within,
+  any_numbers, below, deviation_of, mean_of, reading, simple, spherical_field, values_by_target,
+  within,
 }
 
 // A sill of 3 with a range of 10, and a nugget of 0.03.
@@ -83,10 +84,9 @@ test "a tight cluster of non-detects acts as its lowest one would" {
 test "targets are drawn as if the hidden values were measurements that are listed last" (
   seed: u32,
 ) {
-  var rng = random.new(seed), order = List.filled_by(42, target => target)
-  rng.shuffle(edit order)
-  numbers = RandomNumbers { order, normals: order.map(_ => rng.normal()) }
-  shuffled = rng.sample(order, 12)
+  var rng = random.new(seed)
+  numbers = any_numbers(42, edit rng)
+  shuffled = rng.sample(numbers.order, 12)
   values = List.filled_by(12, _ => 5.0 + 2.0 * rng.normal())
   variogram = simple(:exponential, 4.0, 9.0)
   search = Search { within: Ellipsoid.ellipse(4.0, 2.0, 90.0), max_neighbors: rng.between(1, 6) }

@@ -4,6 +4,7 @@ import random
 import randomfield {
   Ellipsoid, Field, Measurement, Point, RandomNumbers, Search, Structure, Variogram,
 }
+import ./helpers { any_numbers }
 
 fn turned(a: F64, b: F64, degrees: F64) -> (F64, F64) {
   (sin, cos) = (degrees.to_radians().sin(), degrees.to_radians().cos())
@@ -118,11 +119,7 @@ fn any_survey(edit rng: random.Rng) -> Survey {
 test "with a limited search at any angle, the surfaces are the plain simulation's" (seed: u32) {
   var rng = random.new(seed)
   var survey = any_survey(edit rng)
-  supplied = List.filled_by(2, _ => {
-    var order = List.filled_by(survey.targets.size, target => target)
-    rng.shuffle(edit order)
-    RandomNumbers { order, normals: survey.targets.map(_ => rng.normal()) }
-  })
+  supplied = List.filled_by(2, _ => any_numbers(survey.targets.size, edit rng))
 
   structure = Structure { shape: :exponential, sill, range: survey.range }
   variogram = Variogram { structures: [structure], nugget }

@@ -1,8 +1,8 @@
 // Which values the search picks, wherever the survey lies.
 
 import random
-import randomfield { Ellipsoid, Field, Grid, Measurement, Point, Search, Structure, Variogram }
-import ./helpers { simple, surface_from }
+import randomfield { Ellipsoid, Field, Grid, Measurement, Point, Search }
+import ./helpers { any_numbers, one_structure, readme_field, readme_grid, simple, surface_from }
 
 const map_origin = Point { x: 500_000.0, y: 5_400_000.0 }
 
@@ -59,25 +59,11 @@ test "of two measurements on opposite sides, the first listed wins" {
   expect values_when_moved(search, at(0.0, 5.0), [west, east]) == [-4.9502]
 }
 
-fn readme_surface(origin: Point) -> List<F64> {
-  readings = [
-    Measurement { at: at(5.0, 5.0), value: 12.5 },
-    Measurement { at: at(30.0, 20.0), value: 7.0 },
-  ]
-  targets = Grid { columns: 40, rows: 30, origin }.points()
-  range = Ellipsoid.ellipse(25.0, 10.0, 45.0)
-  variogram = Variogram { structures: [Structure { shape: :spherical, sill: 4.0, range }] }
-  search = Search { within: range }
-  field = Field.new(moved_readings(readings, origin), targets, :normal(10.0), variogram, search)
-
-  var rng = random.new(1), order = List.filled_by(targets.size, target => target)
-  rng.shuffle(edit order)
-  surface_from(field, order, targets.map(_ => rng.normal()))
-}
-
 test "README.md's example has the same surface in map coordinates" {
-  on_site = readme_surface(at(0.0, 0.0))
-  on_map = readme_surface(map_origin)
+  var rng = random.new(1)
+  supplied = [any_numbers(readme_grid.points().size, edit rng)]
+  on_site = readme_field().draw_from(supplied).surfaces
+  on_map = readme_field(map_origin).draw_from(supplied).surfaces
   expect on_site == on_map
 }
 
@@ -108,7 +94,7 @@ test "moving a survey without rounding leaves its surfaces the same" (seed: u32)
   var rng = random.new(seed)
   search = any_search(edit rng)
   range = any_search(edit rng).within
-  variogram = Variogram { structures: [Structure { shape: :exponential, sill: 1.0, range }] }
+  variogram = one_structure(:exponential, 1.0, range)
 
   // A grid is full of ties.
   var points = Grid { columns: 7, rows: 6, layers: 2, x_step: 0.5 }.points()

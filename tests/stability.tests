@@ -3,7 +3,9 @@
 
 import random
 import randomfield { Field, Grid, Measurement, NonDetect, Point, Search, Variogram }
-import ./helpers { below, line, reading, simple, surface_from, within }
+import ./helpers {
+  below, line, listed_order, reading, shuffled_order, simple, surface_from, within,
+}
 
 fn has_spikes_on_clustered_targets(nugget: F64, max_neighbors: Int) -> Bool {
   var rng = random.new(1)
@@ -25,11 +27,11 @@ test "a search of very few neighbors needs a nugget of 1% for that" {
 test "a surface that runs away is refused" {
   targets = Grid { columns: 200, rows: 200 }.points()
   field = Field.new([], targets, :normal(0.0), simple(:gaussian, 1.0, 20.0), within(20.0))
-  var rng = random.new(1), order = List.filled_by(targets.size, target => target)
+  var rng = random.new(1)
   normals = targets.map(_ => rng.normal())
-  expect surface_from(field, order, normals) fails :unstable
+  expect surface_from(field, listed_order(targets.size), normals) fails :unstable
 
-  rng.shuffle(edit order)
+  order = shuffled_order(targets.size, edit rng)
   expect surface_from(field, order, normals).all(value => value.abs() < 6.0)
 }
 
@@ -67,8 +69,7 @@ test "a surface is refused just if it outgrows the numbers that its draws used" 
   var rng = random.new(seed)
   used = [reading(0.0, rng.normal()), reading(0.01 + 0.3 * rng.float(), rng.normal())]
   targets = List.filled_by(12, _ => Point { x: F64(rng.below(9)) })
-  var order = List.filled_by(targets.size, target => target)
-  rng.shuffle(edit order)
+  order = shuffled_order(targets.size, edit rng)
 
   // Only the first visit to an unmeasured location uses its normal number.
   var normals = targets.map(_ => 1000.0 * rng.normal()), known: List<Point> = [used[0].at]

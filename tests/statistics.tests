@@ -3,7 +3,7 @@
 
 import random
 import randomfield { Ellipsoid, Field, Grid, Measurement, Point, Search, Structure, Variogram }
-import ./helpers { line, reading, simple, surface_from, within }
+import ./helpers { line, one_structure, reading, shuffled_order, simple, surface_from, within }
 
 // A nugget of 0.5, and an exponential sill of 2 whose range is 12 along x and 4 along y.
 fn covariance(a: Point, b: Point) -> F64 {
@@ -47,8 +47,7 @@ test "with every neighbor in reach, the surfaces have the exact distribution" (s
   variogram = Variogram { structures: [structure], nugget: 0.5 }
   readings = List.filled_by(3, i => Measurement { at: points[i], value: values[i] })
   field = Field.new(readings, points[3..], :normal(5.0), variogram, within(100.0))
-  var order = [0, 1, 2, 3, 4]
-  rng.shuffle(edit order)
+  order = shuffled_order(5, edit rng)
 
   mean = surface_from(field, order, [0.0; 5])
   nudged =
@@ -81,7 +80,7 @@ fn semivariance(grid: Grid, surfaces: [List<F64>], across: Int, up: Int) -> F64 
 test "with a limited search, a grid still has the model's variogram in each direction" {
   grid = Grid { columns: 48, rows: 32 }
   range = Ellipsoid.ellipse(12.0, 4.0, 90.0)
-  variogram = Variogram { structures: [Structure { shape: :spherical, sill: 1.0, range }] }
+  variogram = one_structure(:spherical, 1.0, range)
   field = Field.new([], grid.points(), :normal(3.0), variogram, Search {
     within: range,
     max_neighbors: 16,
