@@ -136,7 +136,7 @@ fn any_shares(count: Size, edit rng: random.Rng) -> List<F64> {
   weights.map(weight => weight * F64(count) / weights.sum())
 }
 
-test "so is one whose readings start with unequal shares" (
+test "with unequal starting shares, the histogram is what adding one at a time gives" (
   first: u8,
   others: [u8],
   bytes: [u8],

@@ -7,6 +7,11 @@ import /tests/helpers { listed_order, spherical_field }
 
 const max_bytes = 500_000_000
 
+// The sum of every value that main draws, as the package gave it when each surface still had its
+// own copy of the measured scores (commit 18a01e5). It wasn't worked out separately, so it only
+// shows that the surfaces haven't changed since.
+const recorded_total = -2845.700755919632
+
 fn main() {
   var rng = random.new(1)
   nodes = Grid { columns: 500, rows: 400 }.points()
@@ -17,7 +22,7 @@ fn main() {
   total = spherical_field(readings, [], targets)
     .draw(4000, edit rng, surfaces_per_path: 1000).surfaces
     .sum(surface => surface.sum())
-  if not total.is_near(-2845.700755919632, 1e-9) { panic("the surfaces changed") }
+  if not total.is_near(recorded_total, 1e-9) { panic("the surfaces changed") }
   check_memory("four shared paths")
 }
 

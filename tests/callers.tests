@@ -1,5 +1,5 @@
-// A program that gives no non-detects, no cell size or no limit for an octant has to build, and get
-// the surfaces that it always has.
+// Programs that users already have, such as README.md's examples, have to build and get the
+// surfaces that they always have.
 
 import random
 import randomfield {

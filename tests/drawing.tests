@@ -1,3 +1,5 @@
+// The basics of drawing: what comes back, what a seed repeats, and what is refused.
+
 import random
 import randomfield { Field, Measurement, Point, RandomNumbers, Search, Shape, Variogram }
 import ./helpers { line, reading, simple, surface_from, within }

@@ -1,3 +1,5 @@
+// Surveys made of the largest and smallest numbers that the package accepts.
+
 import random
 import randomfield {
   Distribution, Ellipsoid, Field, Measurement, NonDetect, Point, Search, Shape, Structure,

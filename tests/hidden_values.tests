@@ -134,7 +134,7 @@ test "a measurement outside the search limits has no effect on a hidden value" {
   expect mean_of(at_origin(all, [], within(3.0))) < -1.0
 }
 
-test "nor has another non-detect" {
+test "a non-detect outside the search limits has no effect on another's hidden value" {
   expect mean_of(at_origin([], [below(3.0, -9.0)], within(2.5))).is_near(-0.798, 0.06)
   expect mean_of(at_origin([], [below(3.0, -9.0)], within(3.0))) < -6.0
 }

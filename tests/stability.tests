@@ -20,7 +20,7 @@ test "clustered targets don't give a gaussian model spikes" {
   expect not has_spikes_on_clustered_targets(0.0, 16)
 }
 
-test "a search of very few neighbors needs a nugget of 1% for that" {
+test "with a nugget of 1%, even very few neighbors don't give a gaussian model spikes" {
   expect not has_spikes_on_clustered_targets(0.01, 4)
 }
 

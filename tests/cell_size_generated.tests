@@ -1,4 +1,4 @@
-// What has to hold for any survey with a cell size.
+// What has to hold for any survey with a cell size, tried on generated ones.
 
 import random
 import randomfield { Field, Measurement, NonDetect, Point, RandomNumbers }
