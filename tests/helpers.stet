@@ -70,6 +70,11 @@ pub fn surface_from(field: Field, order: [Int], normals: [F64]) -> List<F64> {
   field.draw_from([RandomNumbers { order, normals }]).surfaces[0]
 }
 
+// Returns the value that a normal number gives at a field's only target, to four decimals.
+pub fn value_for(field: Field, normal: F64) -> F64 {
+  surface_from(field, [0], [normal])[0].round_to(4)
+}
+
 pub fn mean_of(values: [F64]) -> F64 { values.sum() / F64(values.size) }
 
 pub fn deviation_of(values: [F64]) -> F64 {

@@ -7,7 +7,7 @@
 
 import random
 import randomfield { Field, Point, Variogram }
-import ./helpers { reading, simple, surface_from, within }
+import ./helpers { reading, simple, spherical_field, value_for, within }
 
 // Each of these is the x of a measurement. They're too far apart for a target to have two in reach.
 const at_60 = 0.0
@@ -31,7 +31,7 @@ fn field_with_target(x: F64, nugget: F64) -> Field {
 // Returns the target's values for normal numbers from -2 to 2.
 fn spread(x: F64, nugget: F64) -> List<F64> {
   field = field_with_target(x, nugget)
-  List.filled_by(5, i => surface_from(field, [0], [F64(i - 2)])[0].round_to(4))
+  List.filled_by(5, i => value_for(field, F64(i - 2)))
 }
 
 test "close to a measurement, values stay close to its rank" {
@@ -63,4 +63,14 @@ test "near a measurement, each threshold is exceeded as often as it should be" {
   for (threshold, expected, room) in [(2.0, 3207, 101), (10.0, 1763, 126), (60.0, 224, 58)] {
     expect (ensemble.exceedance_counts(threshold)[0] - expected).abs() <= room
   }
+}
+
+test "a generous upper bound gives huge values right beside the highest measurement" {
+  readings = List.filled_by(10, i => reading(50.0 * F64(i), 10.0 + 4.0 * F64(i)))
+  targets = [Point { x: 450.1 }]
+  plausible = spherical_field(readings, [], targets, :like_measurements(0.0, 100.0))
+  expect value_for(plausible, 0.0) == 45.8961 and value_for(plausible, 1.0) == 60.5716
+
+  generous = spherical_field(readings, [], targets, :like_measurements(0.0, 1e6))
+  expect value_for(generous, 0.0) == 45.8961 and value_for(generous, 1.0).round() == 269_878.0
 }

@@ -1,17 +1,15 @@
 // Small surveys with a limit on the neighbors from each octant, whose figures are known.
 
 import randomfield { Field, Measurement, NonDetect, Point }
-import ./helpers { below, reading, share_over, spherical_field, surface_from, values_by_target }
+import ./helpers { below, reading, share_over, spherical_field, value_for, values_by_target }
 
-fn value_for(field: Field, normal: F64) -> F64 { surface_from(field, [0], [normal])[0].round_to(4) }
-
-fn borehole(x: F64, value: F64) -> List<Measurement> {
-  List.filled_by(31, k => Measurement { at: Point { x, z: F64(k) / 10.0 }, value })
+fn borehole(x: F64, y: F64, value: F64) -> List<Measurement> {
+  List.filled_by(31, k => Measurement { at: Point { x, y, z: F64(k) / 10.0 }, value })
 }
 
 fn between_boreholes(x: F64) -> Field {
-  (readings, targets) = (borehole(0.0, -1.0) + borehole(10.0, 3.0), [Point { x, z: 1.5 }])
-  spherical_field(readings, [], targets, range: 40.0)
+  readings = borehole(0.0, 0.0, -1.0) + borehole(10.0, 0.0, 3.0)
+  spherical_field(readings, [], [Point { x, z: 1.5 }], range: 40.0)
 }
 
 test "with a limit for each octant, one borehole doesn't hide another" {
@@ -26,6 +24,16 @@ test "with no limit, or one that's never reached, the nearer borehole takes ever
   for field in [plain, plain.with_max_per_octant(each(24, Int.max_value()))] {
     expect value_for(field, 0.0) == -0.8526 and value_for(field, 1.0) == -0.3015
   }
+}
+
+test "a borehole still hides another that shares its octants" {
+  readings = borehole(4.8, 0.0, -1.0) + borehole(0.0, 5.2, 3.0)
+  targets = [Point { x: 0.0, z: 1.5 }]
+  limited = spherical_field(readings, [], targets, range: 40.0).with_max_per_octant(3)
+  expect value_for(limited, 0.0) == -0.8284 and value_for(limited, 1.0) == -0.2625
+
+  with_all = spherical_field(readings, [], targets, range: 40.0, max_neighbors: 62)
+  expect value_for(with_all, 0.0) == 0.8325 and value_for(with_all, 1.0) == 1.3031
 }
 
 test "a second limit replaces the first" {

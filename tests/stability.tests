@@ -4,7 +4,7 @@
 import random
 import randomfield { Field, Grid, Measurement, NonDetect, Point, Search, Variogram }
 import ./helpers {
-  below, line, listed_order, reading, shuffled_order, simple, surface_from, within,
+  below, line, listed_order, reading, shuffled_order, simple, surface_from, value_for, within,
 }
 
 fn has_spikes_on_clustered_targets(nugget: F64, max_neighbors: Int) -> Bool {
@@ -22,6 +22,14 @@ test "clustered targets don't give a gaussian model spikes" {
 
 test "with a nugget of 1%, even very few neighbors don't give a gaussian model spikes" {
   expect not has_spikes_on_clustered_targets(0.01, 4)
+}
+
+test "a nugget of 1% tames a slope between close measurements that's wild but isn't refused" {
+  (nugget, middle, higher) = each((0.0, 9.034, 9.4797), (0.01, 0.3588, 0.9238))
+  readings = [reading(30.0, 0.0), reading(30.1, 0.5)]
+  variogram = Variogram { ..simple(:gaussian, 1.0, 20.0), nugget }
+  field = Field.new(readings, [Point { x: 35.0 }], :normal(0.0), variogram, within(20.0))
+  expect value_for(field, 0.0) == middle and value_for(field, 1.0) == higher
 }
 
 test "a surface that runs away is refused" {
