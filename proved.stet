@@ -85,7 +85,11 @@ pub fn conflicting_measurements_are_refused(
   Field.new(measurements, targets, distribution, variogram, search)
 }
 
-spec fn keeps_to_limits(surface: [F64], targets: [Point], non_detects: [NonDetect]) -> Bool {
+spec fn exceeds_no_detection_limit(
+  surface: [F64],
+  targets: [Point],
+  non_detects: [NonDetect],
+) -> Bool {
   surface.size == targets.size and every index, target in targets {
     every non_detect in non_detects {
       if non_detect.at == target { surface[index] <= non_detect.limit }
@@ -99,7 +103,7 @@ spec fn honors(
   measurements: [Measurement],
   non_detects: [NonDetect],
 ) -> Bool {
-  keeps_to_limits(surface, targets, non_detects)
+  exceeds_no_detection_limit(surface, targets, non_detects)
     and passes_through(surface, targets, measurements)
     and has_one_value_per_location(surface, targets)
 }

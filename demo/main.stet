@@ -18,7 +18,9 @@ const samples = [
   (120.0, 48.0, 260.0),
 ]
 
-const most_possible = 900.0
+// The most that we'd expect to find on this plot. A more generous bound would invent risk.
+const highest_plausible = 900.0
+
 const limit = 400.0
 const surface_count = 200
 
@@ -40,7 +42,7 @@ fn main() {
   field = Field.new(
     measurements,
     grid.points(),
-    :like_measurements(0.0, most_possible),
+    :like_measurements(0.0, highest_plausible),
     variogram,
     Search { within: range },
   )
@@ -48,7 +50,7 @@ fn main() {
   var rng = random.new(2027)
   ensemble = field.draw(surface_count, edit rng, surfaces_per_path: 10)
   for surface in ensemble.surfaces[..2] {
-    print_map("One way that the lead may lie, in mg/kg", surface, most_possible)
+    print_map("One way that the lead may lie, in mg/kg", surface, highest_plausible)
   }
 
   counts = ensemble.exceedance_counts(limit).map(count => F64(count))

@@ -436,7 +436,7 @@ fn Field.fits_for_settling(self, order: [Size]) -> List<Fit> {
   spec first = @measured_scores.size
   claim result.size == order.size and every step, fit in result {
     fit.site == first + order[step]
-      and @is_within_search(fit)
+      and @obeys_search_and_octants(fit)
       and every (neighbor, _) in fit.weights {
         neighbor < first or any earlier in order[..step] { neighbor == first + earlier }
       }
@@ -490,7 +490,7 @@ fn Field.walk(self, path: [Int], normals: [F64], count: Size, hidden: [List<F64>
     for step, target in leg {
       invariant scores.count == count and @has_walked(path[..start + step], normals, hidden, scores)
 
-      prove @keeps_to_limits(fits[step], @sites.of_target[target], schedule)
+      prove @is_fit_for(fits[step], @sites.of_target[target], schedule)
       proof earlier_turns_are_known(@sites, path, schedule.turns, start + step)
       scores.draw(fits[step], normals.chunk(target, count))
     }
@@ -532,12 +532,12 @@ spec fn Field.has_walked(
 spec fn Field.is_draw_for(self, draw: Draw, target: Int, normals: [F64], count: Int) -> Bool {
   0 <= target < @sites.of_target.size
     and draw.fit.site == @sites.of_target[target]
-    and @is_within_search(draw.fit)
+    and @obeys_search_and_octants(draw.fit)
     and 0 <= target * count <= target * count + count <= normals.size
     and identical(draw.normals, normals[target * count..target * count + count])
 }
 
-spec fn Field.is_within_search(self, fit: Fit) -> Bool {
+spec fn Field.obeys_search_and_octants(self, fit: Fit) -> Bool {
   points = @sites.points
   fit.site < points.size
     and fit.weights.size <= @finder.search.max_neighbors
@@ -556,10 +556,10 @@ spec fn Field.overfills_no_octant(self, fit: Fit, center: Point) -> Bool {
   }
 }
 
-spec fn Field.keeps_to_limits(self, fit: Fit, site: Size, schedule: Schedule) -> Bool {
+spec fn Field.is_fit_for(self, fit: Fit, site: Size, schedule: Schedule) -> Bool {
   turns = schedule.turns
   fit.site == site
-    and @is_within_search(fit)
+    and @obeys_search_and_octants(fit)
     and site < turns.size
     and every (neighbor, _) in fit.weights {
       neighbor < turns.size and turns[neighbor] < turns[site]
@@ -570,7 +570,7 @@ spec fn Field.keeps_to_limits(self, fit: Fit, site: Size, schedule: Schedule) ->
 // values, so this goes region by region. Following the path would miss the cache at every step.
 fn Field.fit_all(self, sites: [Size], schedule: Schedule, edit fits: List<Fit>) {
   claim fits.size == max((old fits).size, sites.size)
-  claim every step, site in sites { @keeps_to_limits(fits[step], site, schedule) }
+  claim every step, site in sites { @is_fit_for(fits[step], site, schedule) }
 
   var by_region = List.filled_by(sites.size, step => step)
   by_region.sort_by_int(step => @finder.region_of(sites[step]))
@@ -579,7 +579,7 @@ fn Field.fit_all(self, sites: [Size], schedule: Schedule, edit fits: List<Fit>) 
   var scratch = Scratch { kriging: Kriging.new(@variogram) }
   for done, step in by_region {
     invariant every earlier in by_region[..done] {
-      0 <= earlier < sites.size and @keeps_to_limits(fits[earlier], sites[earlier], schedule)
+      0 <= earlier < sites.size and @is_fit_for(fits[earlier], sites[earlier], schedule)
     }
 
     @fit_site(sites[step], schedule, edit scratch, edit fits[step])
@@ -590,7 +590,7 @@ fn Field.fit_all(self, sites: [Size], schedule: Schedule, edit fits: List<Fit>) 
 type Scratch { kriging: Kriging, neighbors: List<Neighbor> = [], offsets: List<Point> = [] }
 
 fn Field.fit_site(self, site: Size, schedule: Schedule, edit scratch: Scratch, edit fit: Fit) {
-  claim @keeps_to_limits(fit, site, schedule)
+  claim @is_fit_for(fit, site, schedule)
 
   points = @sites.points
   @finder.find(site, schedule, edit scratch.neighbors)

@@ -6,8 +6,8 @@ part proofs/metric
 import ./geometry { Ellipsoid, Frame, Point, Turn }
 import ./numbers { max_exact }
 import ./reach {
-  along_axes, are_moderate, is_at_most, is_in_unit_sphere, is_moderate_radius, is_within,
-  is_within_radii, leeway, share_of_radius, span_of,
+  along_axes, are_moderate, has_coordinates_within, is_in_unit_sphere, is_moderate_radius,
+  is_within, is_within_radii, leeway, share_of_radius, span_of,
 }
 
 // If an offset is whole in the frame, these add up to its exact squared length, which can be too

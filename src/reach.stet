@@ -8,10 +8,10 @@ pub spec fn are_moderate(ellipsoid: Ellipsoid, offset: Point) -> Bool {
   is_moderate_radius(ellipsoid.major)
     and is_moderate_radius(ellipsoid.minor)
     and is_moderate_radius(ellipsoid.vertical)
-    and is_at_most(offset, 1e15)
+    and has_coordinates_within(offset, 1e15)
 }
 
-pub spec fn is_at_most(point: Point, limit: F64) -> Bool {
+pub spec fn has_coordinates_within(point: Point, limit: F64) -> Bool {
   point.x.abs() <= limit and point.y.abs() <= limit and point.z.abs() <= limit
 }
 

@@ -89,10 +89,10 @@ pub fn largest_sound_score(largest_input: F64) -> F64 { max_overshoot * largest_
 pub fn Scores.have_run_away(self) -> Bool {
   proved require every is_known in @is_known { is_known }
 
-  limits = @largest_inputs.map(largest_sound_score)
+  largest_sound = @largest_inputs.map(largest_sound_score)
   for run in @values[(@reading_count - @measured.size) * @count..].chunks(@count) {
     for surface, score in run {
-      if not (score.abs() <= limits[surface]) { return true }
+      if not (score.abs() <= largest_sound[surface]) { return true }
     }
   }
 

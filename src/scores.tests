@@ -5,7 +5,7 @@ test "a draw weighs its neighbors' scores on each surface, and leaves the other 
   expect scores.measured == [2.0] and scores.values == [-1.0, -2.0, 2.0, -1.0]
 }
 
-// The score is drawn from a measured score of 1, so its limit is 13.
+// The score is drawn from a measured score of 1, so the largest sound one is 13.
 fn is_runaway(score: F64) -> Bool {
   var scores = Scores.new(2, [1.0], 1)
   scores.draw(Fit { site: 1, weights: [(0, score)] }, [0.0])

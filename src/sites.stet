@@ -55,7 +55,7 @@ pub spec fn Sites.is_measured_as(self, index: Int, value: F64) -> Bool {
 }
 
 // True if the site has a measurement or a limit, which is at most this.
-spec fn is_at_most(site: Int, most: F64, values: [F64], limits: [F64]) -> Bool {
+spec fn has_reading_at_most(site: Int, most: F64, values: [F64], limits: [F64]) -> Bool {
   (0 <= site < values.size and values[site] <= most)
     or (0 <= site - values.size < limits.size and limits[site - values.size] <= most)
 }
@@ -134,7 +134,12 @@ pub fn Sites.new(
     every index, target in targets {
       every each in non_detects {
         if each.at == target {
-          is_at_most(result.of_target[index], each.limit, result.measured_values, result.limits)
+          has_reading_at_most(
+            result.of_target[index],
+            each.limit,
+            result.measured_values,
+            result.limits,
+          )
         }
       }
     }

@@ -94,13 +94,13 @@ proof fn holds_when_turned(
 
 // True if the axis picks out this part of the offset.
 spec fn picks_out(axis: Point, offset: Point, part: F64) -> Bool {
-  is_at_most(axis, 2.1)
+  has_coordinates_within(axis, 2.1)
     and part.abs() <= 1e20
     and (axis.dot(offset) - part).abs() <= 4e-15 * span_of(offset) + 1e-35
 }
 
 proof fn axes_are_turned(offset: Point, azimuth: Turn, dip: Turn, roll: Turn) {
-  require is_at_most(offset, 1e15)
+  require has_coordinates_within(offset, 1e15)
 
   spec axes = Frame.turned(azimuth, dip, roll)
   spec parts = along_axes(offset, azimuth, dip, roll)
@@ -113,7 +113,7 @@ spec fn is_close(a: F64, b: F64, span: F64) -> Bool { (a - b).abs() <= 9e-15 * s
 
 // Stretching an axis from its own radius to the frame's, and back, leaves the part about the same.
 proof fn stretching_cancels(axis: Point, offset: Point, part: F64, radius: F64, own: F64) {
-  require is_at_most(offset, 1e15), picks_out(axis, offset, part)
+  require has_coordinates_within(offset, 1e15), picks_out(axis, offset, part)
   require 1e-9 <= radius <= 1e16, is_moderate_radius(own)
 
   spec stretched = axis.times(radius / own).dot(offset)
@@ -139,11 +139,11 @@ spec fn divided(point: Point, divisor: F64) -> Point {
 }
 
 proof fn scales_to_unit_sphere(place: Point, radius: F64) {
-  require is_at_most(place, 1e45), 1e-9 <= radius <= 1e16, is_kept(place, radius)
+  require has_coordinates_within(place, 1e45), 1e-9 <= radius <= 1e16, is_kept(place, radius)
   claim divided(place, radius).squared_length() <= 1.0 + 3e-15
-  claim is_at_most(divided(place, radius), 2.0)
+  claim has_coordinates_within(divided(place, radius), 2.0)
 
-  prove is_at_most(place, 2e16)
+  prove has_coordinates_within(place, 2e16)
   prove divided(place, radius).squared_length() <= 1.0 + 3e-15
 }
 
@@ -167,7 +167,7 @@ proof fn leeway_covers_the_gap(length: F64, part: F64, span: F64) {
 }
 
 proof fn no_larger_stays_inside(a: Point, b: Point) {
-  require is_at_most(b, 2.0), b.squared_length() <= 1.0 + 3e-15
+  require has_coordinates_within(b, 2.0), b.squared_length() <= 1.0 + 3e-15
   require is_no_larger(a.x, b.x), is_no_larger(a.y, b.y), is_no_larger(a.z, b.z)
   claim is_in_unit_sphere(a.x, a.y, a.z)
 }
