@@ -88,14 +88,37 @@ pub fn Scale.value_of(self, score: F64) -> F64 {
 
 pub type Bell { mean: F64, deviation: F64 }
 
-// Straight lines that join each of `steps` to the next. Those are the bounds, and between them the
-// measured values and the limits in order. `ranks` says where each stands, in units of the average
-// location's share.
+// Straight lines that join each corner to the next, so line i starts at corner i. The corners are
+// the bounds, and between them the measured values and the limits in order.
 pub type Histogram {
-  steps: List<F64>,
-  ranks: List<F64>,
-  step_near: List<Size>,  // For each whole rank, the line that's half a rank before it.
-} where steps.size >= 3 and ranks.size == steps.size
+  corners: Corners,
+  line_near: List<Size>,  // For each whole rank, the line that's half a rank before it.
+} where corners.values.size >= 3
+
+// Each corner has a value, and a rank that says where it stands, in units of the average location's
+// share. With one list of pairs, bisecting the ranks made drawing in a crowd a tenth slower.
+type Corners { values: List<F64> = [], ranks: List<F64> = [] } where ranks.size == values.size
+
+fn Corners.push(edit self, value: F64, rank: F64) {
+  @values.push(value)
+  @ranks.push(rank)
+}
+
+fn Corners.reverse(edit self) {
+  @values.reverse()
+  @ranks.reverse()
+}
+
+fn Corners.last_value(self) -> F64 { @values[@values.size - 1] }
+
+// Returns the rank at which this line reaches the value.
+fn Corners.rank_on(self, line: Size, value: F64) -> F64 {
+  along = (value - @values[line]) / (@values[line + 1] - @values[line])
+  (start, end) = (@ranks[line], @ranks[line + 1])
+
+  // Rounding could otherwise carry the rank just past the line's end.
+  min(start + (end - start) * along, end)
+}
 
 fn Histogram.new(values: [F64], limits: [F64], low: F64, high: F64) -> Histogram {
   Histogram.with_shares(values, limits, List.filled(values.size + limits.size, 1.0), low, high)
@@ -103,7 +126,7 @@ fn Histogram.new(values: [F64], limits: [F64], low: F64, high: F64) -> Histogram
 
 // Returns a histogram with the same bounds, whose readings start with these shares.
 pub fn Histogram.reweighted(self, values: [F64], limits: [F64], starting: [F64]) -> Histogram {
-  Histogram.with_shares(values, limits, starting, @steps[0], @steps[@steps.size - 1])
+  Histogram.with_shares(values, limits, starting, @corners.values[0], @corners.last_value())
 }
 
 // `starting` has the share that each value starts with, and then each limit. They average 1.
@@ -116,12 +139,11 @@ fn Histogram.with_shares(
 ) -> Histogram {
   measured = corners_for(rising(values, starting[..values.size]), low, high)
   corners = bent_at_limits(measured, rising(limits, starting[values.size..]))
-  ranks = corners.map(corner => corner.rank)
-  step_near = List<Size>.filled_by(values.size + limits.size + 2, rank => {
-    ranks[1..ranks.size - 1].partition_point(end => end <= F64(rank) - 0.5)
+  line_near = List<Size>.filled_by(values.size + limits.size + 2, rank => {
+    corners.ranks[1..corners.ranks.size - 1].partition_point(end => end <= F64(rank) - 0.5)
   })
 
-  Histogram { steps: corners.map(corner => corner.value), ranks, step_near }
+  Histogram { corners, line_near }
 }
 
 // A measured value or a limit, and the share that it starts with.
@@ -134,60 +156,49 @@ fn rising(values: [F64], shares: [F64]) -> List<Reading> {
   readings
 }
 
-// A point that the lines join.
-data Corner { value: F64, rank: F64 }
-
 // The lines for the measurements alone, in which each stands in the middle of its share.
-fn corners_for(rising_values: [Reading], low: F64, high: F64) -> List<Corner> {
-  var corners: List<Corner> = [Corner { value: low, rank: 0.0 }], total = 0.0
+fn corners_for(rising_values: [Reading], low: F64, high: F64) -> Corners {
+  var corners = Corners {}, total = 0.0
+  corners.push(low, 0.0)
   for i, share in pooled(rising_values) {
-    corners.push(Corner { value: rising_values[i].value, rank: total + share / 2.0 })
+    corners.push(rising_values[i].value, total + share / 2.0)
     total += share
   }
 
-  corners + [Corner { value: high, rank: total }]
+  corners.push(high, total)
+  corners
 }
 
 // From the lowest limit up, each non-detect adds its share to the part that's below its limit, in
 // proportion to what's there. So a corner is moved along by the shares of the limits up to it, and
 // then stretched by each higher one. Going from the top down gathers those stretches in one pass.
-fn bent_at_limits(measured: [Corner], rising_limits: [Reading]) -> List<Corner> {
+fn bent_at_limits(measured: Corners, rising_limits: [Reading]) -> Corners {
   added = running_totals(rising_limits)
-  var corners = List<Corner>(), left = measured.size
+  var corners = Corners {}, left = measured.values.size
 
   // The part below the last limit is stretched from the first of these widths to the second. Their
   // ratio can be too large for a float, but a rank's ratio to the first is at most 1.
   var width = 1.0, stretched = 1.0
   for i, limit in reverse rising_limits {
-    while measured[left - 1].value >= limit.value {
+    while measured.values[left - 1] >= limit.value {
       left -= 1
-      Corner { value, rank } = measured[left]
-      corners.push(Corner { value, rank: (rank + added[i + 1]) / width * stretched })
+      corners.push(measured.values[left], (measured.ranks[left] + added[i + 1]) / width * stretched)
     }
 
-    reached = rank_between(measured[left - 1], measured[left], limit.value)
+    reached = measured.rank_on(left - 1, limit.value)
     stretched = (reached + added[i + 1]) / width * stretched
     width = reached + added[i]
-    if limit.value < corners[corners.size - 1].value {
-      corners.push(Corner { value: limit.value, rank: stretched })
-    }
+    if limit.value < corners.last_value() { corners.push(limit.value, stretched) }
   }
 
   // The lower bound stays where it is. If no measurement is left, `width` may have rounded to 0.
-  for corner in reverse measured[1..left] {
-    corners.push(Corner { ..corner, rank: corner.rank / width * stretched })
+  for i in reverse 1..left {
+    corners.push(measured.values[i], measured.ranks[i] / width * stretched)
   }
 
-  corners.push(measured[0])
+  corners.push(measured.values[0], measured.ranks[0])
   corners.reverse()
   corners
-}
-
-fn rank_between(start: Corner, end: Corner, value: F64) -> F64 {
-  along = (value - start.value) / (end.value - start.value)
-
-  // Rounding could otherwise carry the rank just past the line's end.
-  min(start.rank + (end.rank - start.rank) * along, end.rank)
 }
 
 // Returns the total share of the first n readings, for each n from 0.
@@ -207,33 +218,33 @@ fn pooled(rising_values: [Reading]) -> List<F64> {
   shares
 }
 
-fn Histogram.total(self) -> F64 { @ranks[@ranks.size - 1] }
+fn Histogram.total(self) -> F64 { @corners.ranks[@corners.ranks.size - 1] }
 
 // Equal values count as half below, so that ties share a score whatever order they were given in.
 fn Histogram.share_below(self, measured_value: F64) -> F64 {
-  values = @steps[1..@steps.size - 1]
+  values = @corners.values[1..@corners.values.size - 1]
   first = 1 + values.partition_point(value => value < measured_value)
   last = values.partition_point(value => value <= measured_value)
-  (@ranks[first] + @ranks[last]) / (2.0 * @total())
+  (@corners.ranks[first] + @corners.ranks[last]) / (2.0 * @total())
 }
 
 // Returns the lowest share at which the lines reach one of the histogram's limits.
 fn Histogram.share_reaching(self, limit: F64) -> F64 {
-  @ranks[@steps.partition_point(value => value < limit)] / @total()
+  @corners.ranks[@corners.values.partition_point(value => value < limit)] / @total()
 }
 
 // With equal shares, the nearest whole rank gives the line. With unequal ones it only narrows the
 // search, since a whole crowd's lines can lie within one rank.
 fn Histogram.quantile(self, share: F64) -> F64 {
   rank = share * @total()
-  nearest = rank.round().to_int(0, @step_near.size - 2) else panic("a share is from 0 to 1")
-  var step = @step_near[nearest]
-  if @ranks[step + 1] <= rank {
-    step += @ranks[step + 1..=@step_near[nearest + 1]].partition_point(end => end <= rank)
+  nearest = rank.round().to_int(0, @line_near.size - 2) else panic("a share is from 0 to 1")
+  var line = @line_near[nearest]
+  if @corners.ranks[line + 1] <= rank {
+    line += @corners.ranks[line + 1..=@line_near[nearest + 1]].partition_point(end => end <= rank)
   }
 
-  (start, end) = (@ranks[step], @ranks[step + 1])
-  (low, high) = (@steps[step], @steps[step + 1])
+  (start, end) = (@corners.ranks[line], @corners.ranks[line + 1])
+  (low, high) = (@corners.values[line], @corners.values[line + 1])
 
   // Rounding can leave no share between the highest limit and the upper bound.
   if start == end { return high }

@@ -44,7 +44,7 @@ fn censored(values: [F64], limits: [F64]) -> Histogram { Histogram.new(values, l
 
 test "the lines bend at each limit" {
   histogram = censored([20.0, 3.0, 8.0], [1.0, 5.0])
-  expect histogram.steps == [0.0, 1.0, 3.0, 5.0, 8.0, 20.0, 100.0]
+  expect histogram.corners.values == [0.0, 1.0, 3.0, 5.0, 8.0, 20.0, 100.0]
   expect histogram.in_parts(570.0) == [0.0, 203.0, 261.0, 330.6, 399.0, 513.0, 570.0]
   expect histogram.share_reaching(1.0) == 203.0 / 570.0 and histogram.share_reaching(5.0) == 0.58
   expect censored([20.0, 3.0, 8.0], [1.0, 100.0]).share_reaching(100.0) == 1.0
@@ -52,7 +52,7 @@ test "the lines bend at each limit" {
 
 test "a limit keeps its share even if the part below it rounds to nothing" {
   histogram = Histogram.new([1e49], [1e-300], 0.0, 1e50)
-  expect histogram.steps == [0.0, 1e-300, 1e49, 1e50]
+  expect histogram.corners.values == [0.0, 1e-300, 1e49, 1e50]
   expect histogram.in_parts(4.0) == [0.0, 2.0, 3.0, 4.0]
 }
 
@@ -176,19 +176,19 @@ test "whatever else was measured, non-detects' shares lie at or below their limi
     expect owed <= histogram.share_reaching(limit) <= 1.0
   }
 
-  expect histogram.ranks.is_sorted()
+  expect histogram.corners.ranks.is_sorted()
   expect histogram.quantile(0.0) == low and low <= histogram.quantile(1.0) <= high
 }
 
-// Returns where each step stands, in this many parts of the whole.
+// Returns where each corner stands, in this many parts of the whole.
 fn Histogram.in_parts(self, parts: F64) -> List<F64> {
-  @ranks.map(rank => (parts * rank / @total()).round_to(12))
+  @corners.ranks.map(rank => (parts * rank / @total()).round_to(12))
 }
 
 test "a non-detect adds its share in proportion to what's below its limit" {
   starting = [1.25, 1.25, 0.625, 0.625, 1.25]
   histogram = Histogram.with_shares([3.0, 8.0, 20.0], [1.0, 5.0], starting, 0.0, 100.0)
-  expect histogram.steps == [0.0, 1.0, 3.0, 5.0, 8.0, 20.0, 100.0]
+  expect histogram.corners.values == [0.0, 1.0, 3.0, 5.0, 8.0, 20.0, 100.0]
   expect histogram.in_parts(560.0) == [0.0, 160.0, 240.0, 336.0, 420.0, 525.0, 560.0]
 }
 
