@@ -56,7 +56,7 @@ pub fn Field.new(
       and search.within.is_usable())
   claim if succeeds {
     identical(result.finder.search, search)
-      and result.finder.max_per_octant is none
+      and result.finder.max_per_octant() is none
       and identical(result.variogram, variogram)
   }
 
@@ -106,7 +106,7 @@ pub fn Field.with_non_detects(
       and search.within.is_usable())
   claim if succeeds {
     identical(result.finder.search, search)
-      and result.finder.max_per_octant is none
+      and result.finder.max_per_octant() is none
       and identical(result.variogram, variogram)
   }
 
@@ -168,7 +168,7 @@ internal spec fn Field.has_histogram(self) -> Bool { @scale is :histogram(_) }
 pub fn Field.with_max_per_octant(take self, max_per_octant: Int) -> Field fails OctantRefusal {
   claim succeeds == (max_per_octant >= 1)
   claim if succeeds {
-    result.finder.max_per_octant == max_per_octant
+    result.finder.max_per_octant() == max_per_octant
       and identical(result.finder.search, old @finder.search)
       and identical(result.sites, old @sites)
       and identical(result.variogram, old @variogram)
@@ -550,7 +550,7 @@ spec fn Field.obeys_search_and_octants(self, fit: Fit) -> Bool {
 spec fn Field.overfills_no_octant(self, fit: Fit, center: Point) -> Bool {
   opaque
 
-  most = @finder.max_per_octant else return true
+  most = @finder.max_per_octant() else return true
   every octant in 0..octant_count {
     fit.weights.count(((neighbor, _)) => @finder.is_in_octant(neighbor, center, octant)) <= most
   }

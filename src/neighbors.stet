@@ -1,7 +1,9 @@
 // Finds the known sites that are nearest to a site, within the search limits.
 
+part neighbors/octant_limit
+
 import ./geometry { Ellipsoid, Point }
-import ./kd_tree { Bounds, KdTree, root }
+import ./kd_tree { Bounds, KdTree, Node, root }
 import ./metric { Metric, SquaredDistance }
 import ./octants { Octant, has_room_in, octant_count, octant_of }
 import ./reach { are_moderate, is_within }
@@ -22,14 +24,12 @@ pub spec fn Search.reaches(self, offset: Point) -> Bool {
 // What a search needs that's the same for every surface.
 pub type Finder {
   pub readonly search: Search,
-  pub readonly max_per_octant: Int? = none,
   metric: Metric,
   tree: KdTree,
-  extents: List<Bounds> = [],  // Those of the tree's nodes, if there's a `max_per_octant`.
+  octant_limit: OctantLimit? = none,
 } where search.max_neighbors >= 1
   claim identical(@metric, Metric.new(@search.within))
   claim @metric.keeps_within(@search.within)
-  claim if @max_per_octant is some(most) { most >= 1 }
 
 // True if site i is at `points[i]`.
 pub spec fn Finder.indexes(self, points: [Point]) -> Bool {
@@ -44,13 +44,6 @@ pub fn Finder.new(points: [Point], search: Search) -> Finder fails Refusal {
 
   metric = Metric.new(search.within)
   Finder { search, metric, tree: KdTree.new(points, metric.frame) }
-}
-
-pub fn Finder.with_max_per_octant(take self, most: Int) -> Finder fails OctantRefusal {
-  if most < 1 { fail :bad_max_per_octant }
-
-  extents = @tree.extents()
-  Finder { ..self, max_per_octant: most, extents }
 }
 
 // When each site gets its value, and the earliest such turn in each of the tree's nodes.
@@ -103,19 +96,6 @@ spec fn Finder.admits(self, query: Query, schedule: Schedule, neighbor: Neighbor
     and @metric.may_reach(@tree.points[neighbor.site].minus(query.center))
 }
 
-pub fn Finder.is_in_octant(self, site: Size, center: Point, octant: Int) -> Bool {
-  @tree.points.get(site) is some(point) and octant_of(point.minus(center)) == octant
-}
-
-pub spec fn Finder.count_in(self, found: [Neighbor], center: Point, octant: Int) -> Int {
-  found.count(each => @is_in_octant(each.site, center, octant))
-}
-
-spec fn Finder.overfills_no_octant(self, found: [Neighbor], center: Point) -> Bool {
-  most = @max_per_octant else return true
-  every octant in 0..octant_count { @count_in(found, center, octant) <= most }
-}
-
 // Replaces `found` with the site's neighbors among those that have an earlier turn, nearest first.
 pub fn Finder.find(self, site: Size, schedule: Schedule, edit found: List<Neighbor>) {
   require site < @tree.points.size, site < schedule.turns.size
@@ -129,51 +109,62 @@ pub fn Finder.find(self, site: Size, schedule: Schedule, edit found: List<Neighb
 
   found.clear()
   query = @query(site, schedule)
-  if @max_per_octant is none {
-    var no_cutoffs: [F64; 0] = []
-    @search_node(root, query, schedule, edit found, edit no_cutoffs)
+  if @octant_limit is some(limit) {
+    var policy = NearestByOctant { limit }
+    @search_node(root, query, schedule, edit policy, edit found)
   } else {
-    var cutoffs = [F64.infinity(); octant_count]
-    @search_node(root, query, schedule, edit found, edit cutoffs)
+    var policy = Nearest {}
+    @search_node(root, query, schedule, edit policy, edit found)
   }
 }
 
-// `cutoffs` has, for each octant, the squared distance beyond which it has no room. It's empty if
-// octants have no limit. Each size gets its own code, so that such a search pays nothing for them.
-fn Finder.search_node<n>(
+// Decides which of the sites in reach one search keeps. Each policy gets its own copy of the
+// search's code, so one that has no limit for octants pays nothing for them.
+trait Policy {
+  max_per_octant(self) -> Int?
+
+  // False if the policy would keep none of the sites in this node, which is this far away.
+  may_want(self, node: Size, center: Point, squared_gap: F64) -> Bool
+  offer(edit self, finder: Finder, neighbor: Neighbor, center: Point, edit found: List<Neighbor>)
+}
+
+// Keeps the nearest sites, in whatever direction they lie.
+type Nearest {}
+
+Nearest is Policy {
+  fn max_per_octant(self) -> Int? { none }
+  fn may_want(self, _node: Size, _center: Point, _squared_gap: F64) -> Bool { true }
+  fn offer(
+    edit self,
+    finder: Finder,
+    neighbor: Neighbor,
+    _center: Point,
+    edit found: List<Neighbor>,
+  ) {
+    finder.insert(neighbor, edit found)
+  }
+}
+
+fn Finder.search_node(
   self,
   index: Size,
   query: Query,
   schedule: Schedule,
+  edit policy: any Policy,
   edit found: List<Neighbor>,
-  edit cutoffs: [F64; n],
 ) {
   require root <= index < @tree.nodes.size
-  proved require found.size <= @search.max_neighbors
+  proved require policy.max_per_octant() == @max_per_octant()
+  proved require found.size <= @search.max_neighbors and @overfills_no_octant(found, query.center)
   proved require every neighbor in found { @admits(query, schedule, neighbor) }
-  proved require @overfills_no_octant(found, query.center) and (n == 0) == (@max_per_octant is none)
-  claim found.size <= @search.max_neighbors
+  claim policy.max_per_octant() == @max_per_octant()
+  claim found.size <= @search.max_neighbors and @overfills_no_octant(found, query.center)
   claim every neighbor in found { @admits(query, schedule, neighbor) }
-  claim @overfills_no_octant(found, query.center)
   decreases @tree.nodes.size - index
 
   node = @tree.nodes[index]
   if node.is_leaf() {
-    for entry in @tree.entries[node.start..node.end] {
-      if schedule.turns[entry.site] >= query.turn { continue }
-      offset = entry.point.minus(query.center)
-      if @metric.lower_bound(offset) > @cutoff(found) { continue }
-
-      neighbor = Neighbor { site: entry.site, squared_distance: @metric.squared_distance(offset) }
-      if not (neighbor.squared_distance <= @metric.edge) { continue }
-
-      if n > 0 and @max_per_octant is some(most) {
-        @offer_to_octant(neighbor, query.center, most, edit found, edit cutoffs)
-      } else {
-        @offer(neighbor, edit found)
-      }
-    }
-
+    @scan_leaf(node, query, schedule, edit policy, edit found)
     return
   }
 
@@ -187,9 +178,37 @@ fn Finder.search_node<n>(
     child = 2 * index + side
     if schedule.first_turns[child] < query.turn
         and gaps[side] <= @cutoff(found)
-        and (n == 0 or has_room_in(@extents[child], query.center, gaps[side], cutoffs)) {
+        and policy.may_want(child, query.center, gaps[side]) {
       // allow(deep-input): each level of the tree halves the number of sites.
-      @search_node(child, query, schedule, edit found, edit cutoffs)
+      @search_node(child, query, schedule, edit policy, edit found)
+    }
+  }
+}
+
+// Offers each of the leaf's sites that's known and in reach.
+inline fn Finder.scan_leaf(
+  self,
+  leaf: Node,
+  query: Query,
+  schedule: Schedule,
+  edit policy: any Policy,
+  edit found: List<Neighbor>,
+) {
+  proved require policy.max_per_octant() == @max_per_octant()
+  proved require found.size <= @search.max_neighbors and @overfills_no_octant(found, query.center)
+  proved require every neighbor in found { @admits(query, schedule, neighbor) }
+  claim policy.max_per_octant() == @max_per_octant()
+  claim found.size <= @search.max_neighbors and @overfills_no_octant(found, query.center)
+  claim every neighbor in found { @admits(query, schedule, neighbor) }
+
+  for entry in @tree.entries[leaf.start..leaf.end] {
+    if schedule.turns[entry.site] >= query.turn { continue }
+    offset = entry.point.minus(query.center)
+    if @metric.lower_bound(offset) > @cutoff(found) { continue }
+
+    neighbor = Neighbor { site: entry.site, squared_distance: @metric.squared_distance(offset) }
+    if neighbor.squared_distance <= @metric.edge {
+      policy.offer(self, neighbor, query.center, edit found)
     }
   }
 }
@@ -204,7 +223,7 @@ fn Finder.cutoff(self, found: [Neighbor]) -> F64 {
 }
 
 // Inserts a neighbor in order, and drops the farthest if that makes too many.
-fn Finder.offer(self, neighbor: Neighbor, edit found: List<Neighbor>) {
+fn Finder.insert(self, neighbor: Neighbor, edit found: List<Neighbor>) {
   claim found.size <= max((old found).size, @search.max_neighbors)
   claim every kept in found {
     identical(kept, neighbor) or any earlier in old found { identical(kept, earlier) }
@@ -234,45 +253,4 @@ fn Finder.offer(self, neighbor: Neighbor, edit found: List<Neighbor>) {
 
   found[at] = neighbor
   if found.size > @search.max_neighbors { _ = found.pop() }
-}
-
-// Like `offer`, but if the neighbor's octant is full, it can only replace a farther one there.
-fn Finder.offer_to_octant(
-  self,
-  neighbor: Neighbor,
-  center: Point,
-  most: Int,
-  edit found: List<Neighbor>,
-  edit cutoffs: [F64],
-) {
-  proved require @max_per_octant == most and @overfills_no_octant(found, center)
-  claim @overfills_no_octant(found, center)
-  claim found.size <= max((old found).size, @search.max_neighbors)
-  claim every kept in found {
-    identical(kept, neighbor) or any earlier in old found { identical(kept, earlier) }
-  }
-
-  octant = octant_of(@tree.points[neighbor.site].minus(center))
-  if @farthest_if_full(octant, center, most, found) is some(at) {
-    if not neighbor.is_before(found[at]) { return }
-    found.remove(at)
-  }
-
-  @offer(neighbor, edit found)
-  if @farthest_if_full(octant, center, most, found) is some(at) {
-    cutoffs[octant] = found[at].squared_distance.rounded
-  }
-}
-
-// Returns where the octant's farthest neighbor is, unless it has fewer than `most`.
-fn Finder.farthest_if_full(
-  self,
-  octant: Octant,
-  center: Point,
-  most: Int,
-  found: [Neighbor],
-) -> Int? {
-  if found.count(each => @is_in_octant(each.site, center, octant)) < most { return none }
-
-  found.find_last_where(each => @is_in_octant(each.site, center, octant))
 }
