@@ -5,11 +5,10 @@ import random
 import ./cells { starting_shares }
 import ./distribution { Distribution, Scale }
 import ./ensemble { Ensemble }
+import ./fitting { fit_all, is_fit_for, obeys_search_and_octants }
 import ./geometry { Point }
-import ./kriging { Kriging }
-import ./neighbors { Finder, Neighbor, Schedule, Search }
+import ./neighbors { Finder, Search }
 import ./numbers { is_length }
-import ./octants { octant_count }
 import ./path {
   RandomNumbers, earlier_turns_are_known, is_known_after, lists_every_target, numbers_for_batch,
   path_through, turns_along, visits_each_site_once,
@@ -436,7 +435,7 @@ fn Field.fits_for_settling(self, order: [Size]) -> List<Fit> {
   spec first = @measured_scores.size
   claim result.size == order.size and every step, fit in result {
     fit.site == first + order[step]
-      and @obeys_search_and_octants(fit)
+      and obeys_search_and_octants(fit, @finder)
       and every (neighbor, _) in fit.weights {
         neighbor < first or any earlier in order[..step] { neighbor == first + earlier }
       }
@@ -463,7 +462,7 @@ fn Field.fits_for_settling(self, order: [Size]) -> List<Fit> {
   }
 
   var fits = List<Fit>()
-  @fit_all(sites, @finder.schedule(turns), edit fits)
+  fit_all(sites, @variogram, @finder, @finder.schedule(turns), edit fits)
   fits
 }
 
@@ -486,11 +485,11 @@ fn Field.walk(self, path: [Int], normals: [F64], count: Size, hidden: [List<F64>
     decreases path.size - start
 
     leg = path[start..].first_items(path.size / leg_count + 1)
-    @fit_all(leg.map(target => @sites.of_target[target]), schedule, edit fits)
+    fit_all(leg.map(target => @sites.of_target[target]), @variogram, @finder, schedule, edit fits)
     for step, target in leg {
       invariant scores.count == count and @has_walked(path[..start + step], normals, hidden, scores)
 
-      prove @is_fit_for(fits[step], @sites.of_target[target], schedule)
+      prove is_fit_for(fits[step], @sites.of_target[target], @finder, schedule)
       proof earlier_turns_are_known(@sites, path, schedule.turns, start + step)
       scores.draw(fits[step], normals.chunk(target, count))
     }
@@ -532,85 +531,7 @@ spec fn Field.has_walked(
 spec fn Field.is_draw_for(self, draw: Draw, target: Int, normals: [F64], count: Int) -> Bool {
   0 <= target < @sites.of_target.size
     and draw.fit.site == @sites.of_target[target]
-    and @obeys_search_and_octants(draw.fit)
+    and obeys_search_and_octants(draw.fit, @finder)
     and 0 <= target * count <= target * count + count <= normals.size
     and identical(draw.normals, normals[target * count..target * count + count])
-}
-
-spec fn Field.obeys_search_and_octants(self, fit: Fit) -> Bool {
-  points = @sites.points
-  fit.site < points.size
-    and fit.weights.size <= @finder.search.max_neighbors
-    and every (neighbor, _) in fit.weights {
-      neighbor < points.size and @finder.search.reaches(points[neighbor].minus(points[fit.site]))
-    }
-    and @overfills_no_octant(fit, points[fit.site])
-}
-
-spec fn Field.overfills_no_octant(self, fit: Fit, center: Point) -> Bool {
-  opaque
-
-  most = @finder.max_per_octant() else return true
-  every octant in 0..octant_count {
-    fit.weights.count(((neighbor, _)) => @finder.is_in_octant(neighbor, center, octant)) <= most
-  }
-}
-
-spec fn Field.is_fit_for(self, fit: Fit, site: Size, schedule: Schedule) -> Bool {
-  turns = schedule.turns
-  fit.site == site
-    and @obeys_search_and_octants(fit)
-    and site < turns.size
-    and every (neighbor, _) in fit.weights {
-      neighbor < turns.size and turns[neighbor] < turns[site]
-    }
-}
-
-// Sets `fits[i]` for each `sites[i]`. A fit depends on where the neighbors are and not on their
-// values, so this goes region by region. Following the path would miss the cache at every step.
-fn Field.fit_all(self, sites: [Size], schedule: Schedule, edit fits: List<Fit>) {
-  claim fits.size == max((old fits).size, sites.size)
-  claim every step, site in sites { @is_fit_for(fits[step], site, schedule) }
-
-  var by_region = List.filled_by(sites.size, step => step)
-  by_region.sort_by_int(step => @finder.region_of(sites[step]))
-  fits.grow_to(sites.size, Fit {})
-
-  var scratch = Scratch { kriging: Kriging.new(@variogram) }
-  for done, step in by_region {
-    invariant every earlier in by_region[..done] {
-      0 <= earlier < sites.size and @is_fit_for(fits[earlier], sites[earlier], schedule)
-    }
-
-    @fit_site(sites[step], schedule, edit scratch, edit fits[step])
-  }
-}
-
-// Space that's kept from one site to the next, so that a fit allocates nothing.
-type Scratch { kriging: Kriging, neighbors: List<Neighbor> = [], offsets: List<Point> = [] }
-
-fn Field.fit_site(self, site: Size, schedule: Schedule, edit scratch: Scratch, edit fit: Fit) {
-  claim @is_fit_for(fit, site, schedule)
-
-  points = @sites.points
-  @finder.find(site, schedule, edit scratch.neighbors)
-  scratch.offsets.clear()
-  for neighbor in scratch.neighbors {
-    scratch.offsets.push(points[neighbor.site].minus(points[site]))
-  }
-
-  scratch.kriging.fit(scratch.offsets)
-
-  fit.site = site
-  fit.spread = scratch.kriging.spread
-  fit.weights.clear()
-  for i, neighbor in scratch.neighbors {
-    invariant fit.weights.size == i
-    invariant every octant in 0..octant_count {
-      fit.weights.count(((other, _)) => @finder.is_in_octant(other, points[site], octant))
-        == @finder.count_in(scratch.neighbors[..i], points[site], octant)
-    }
-
-    fit.weights.push((neighbor.site, scratch.kriging.weights[i]))
-  }
 }

@@ -31,6 +31,8 @@ pub type Finder {
   claim identical(@metric, Metric.new(@search.within))
   claim @metric.keeps_within(@search.within)
 
+pub fn Finder.points(self) -> [Point] { @tree.points }
+
 // True if site i is at `points[i]`.
 pub spec fn Finder.indexes(self, points: [Point]) -> Bool {
   @tree.points.size == points.size
