@@ -4,6 +4,7 @@ part field/drawing, field/hidden, field/walk
 
 import parallel
 import random
+import ./batch { Batch, Plan }
 import ./cells { starting_shares }
 import ./distribution { Distribution, Scale }
 import ./ensemble { Ensemble }
@@ -12,8 +13,8 @@ import ./geometry { Point }
 import ./neighbors { Finder, Search }
 import ./numbers { is_length }
 import ./path {
-  RandomNumbers, earlier_turns_are_known, is_known_after, lists_every_target, numbers_for_batch,
-  path_through, turns_along, visits_each_site_once,
+  RandomNumbers, earlier_turns_are_known, is_known_after, lists_every_target, path_through,
+  turns_along, visits_each_site_once,
 }
 import ./refusal { CellSizeRefusal, NonDetectRefusal, OctantRefusal, Refusal }
 import ./scores { Draw, Fit, Scores }

@@ -18,7 +18,8 @@ test "each surface on a shared path is what its own numbers would give alone" (s
   count = rng.between(2, 5)
   order = random_order(targets.size, edit rng)
   normals = List.filled_by(targets.size * count, _ => rng.normal())
-  for index, surface in field.surfaces_along(order, normals, count) {
+  batch = Batch { order, normals, seeds: List.filled(count, none) }
+  for index, surface in field.draw_batch(batch) {
     own = List.filled_by(targets.size, target => normals[target * count + index])
     expect surface == field.surface_from(RandomNumbers { order, normals: own })
   }
@@ -38,15 +39,16 @@ test "a shared path is refused just if one of its surfaces would be alone" (seed
   order = random_order(targets.size, edit rng)
   deviations = List.filled_by(count, _ => [1.0, 100.0][rng.below(2)])
   normals = List.filled_by(targets.size * count, i => deviations[i % count] * rng.normal())
+  batch = Batch { order, normals, seeds: List.filled(count, none) }
   for index in 0..count {
     own = List.filled_by(targets.size, target => normals[target * count + index])
     _ = field.surface_from(RandomNumbers { order, normals: own }) catch :unstable {
-      expect field.surfaces_along(order, normals, count) fails :unstable
+      expect field.draw_batch(batch) fails :unstable
       return
     }
   }
 
-  expect field.surfaces_along(order, normals, count).size == count
+  expect field.draw_batch(batch).size == count
 }
 
 test "each surface on a shared path has the hidden values of its own seed" (seed: u32) {
@@ -59,9 +61,11 @@ test "each surface on a shared path has the hidden values of its own seed" (seed
     within: range,
   })
 
-  (order, normals, seeds) = numbers_for_batch(seed, 0, targets.size, 3)
-  for index, surface in field.surfaces_along(order, normals, 3, seeds) {
-    own = List.filled_by(targets.size, target => normals[target * 3 + index])
-    expect surface == field.surface_from(RandomNumbers { order, normals: own }, [seeds[index]])
+  batch = field.plan(seed, 3, 3).batch(0)
+  for index, surface in field.draw_batch(batch) {
+    own = List.filled_by(targets.size, target => batch.normals[target * 3 + index])
+    own_seed = batch.seeds[index] else panic("a plan gives each surface a seed")
+    numbers = RandomNumbers { order: batch.order, normals: own }
+    expect surface == field.surface_from(numbers, [own_seed])
   }
 }

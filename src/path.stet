@@ -28,22 +28,6 @@ pub fn random_order(target_count: Size, edit rng: random.Rng) -> List<Int> {
   order
 }
 
-// Returns the order of a batch of `count` surfaces, a run of their normal numbers for each target,
-// and a seed for each surface's hidden values.
-pub fn numbers_for_batch(
-  seed: u64,
-  batch: Size,
-  target_count: Size,
-  count: Size,
-) -> (List<Int>, List<F64>, List<u64>) {
-  claim lists_every_target(result.0, target_count)
-
-  var rng = random.stream(seed, batch)
-  order = random_order(target_count, edit rng)
-  normals = List.filled_by(target_count * count, _ => rng.normal())
-  (order, normals, List.filled_by(count, _ => rng.next()))
-}
-
 // True if the path visits each site once, except that it skips those with a reading.
 pub spec fn visits_each_site_once(sites: Sites, path: [Int]) -> Bool {
   repeats_no_site(sites, path)

@@ -17,71 +17,31 @@ pub fn Field.draw(self, count: Size, edit rng: random.Rng, surfaces_per_path: Si
   }
 
   claim if succeeds {
-    every batch in 0..count.ceil_div(surfaces_per_path) {
-      first = batch * surfaces_per_path
-      size = min(surfaces_per_path, count - first)
-      numbers = numbers_for_batch(next_seed(old rng), batch, @sites.of_target.size, size)
-      walked = @walk(path_through(@sites, numbers.0), numbers.1, size, @settled(numbers.2).runs)
-      every index in 0..size { @shows(result.surfaces[first + index], walked, index) }
+    planned = @plan(next_seed(old rng), count, surfaces_per_path)
+    every index in 0..count.ceil_div(surfaces_per_path) {
+      first = index * surfaces_per_path
+      scores = @scores_from(planned.batch(index))
+      every i in 0..min(surfaces_per_path, count - first) {
+        @shows(result.surfaces[first + i], scores, i)
+      }
     }
   }
 
-  seed = rng.next()
-  prove seed == next_seed(old rng)
-  batches = parallel.filled_by(count.ceil_div(surfaces_per_path), index => {
-    @draw_batch(seed, index, min(surfaces_per_path, count - index * surfaces_per_path))
-  })
+  plan = @plan(rng.next(), count, surfaces_per_path)
+  batches = parallel.filled_by(plan.batch_count(), index => @draw_batch(plan.batch(index)))
+  Ensemble.new(plan.joined(batches), plan.target_count)
+}
 
-  prove every index, batch in batches {
-    batch.size == min(surfaces_per_path, count - index * surfaces_per_path)
-  }
+fn Field.plan(self, seed: u64, surface_count: Size, per_batch: Size) -> Plan {
+  require per_batch >= 1
 
-  prove every batch in batches {
-    every surface in batch { @sites.are_honored_by(surface) }
-  }
-
-  prove every index, batch in batches {
-    size = min(surfaces_per_path, count - index * surfaces_per_path)
-    numbers = numbers_for_batch(seed, index, @sites.of_target.size, size)
-    walked = @walk(path_through(@sites, numbers.0), numbers.1, size, @settled(numbers.2).runs)
-    every i, surface in batch { @shows(surface, walked, i) }
-  }
-
-  Ensemble.new(joined(batches, surfaces_per_path, count), @sites.of_target.size)
+  Plan { seed, target_count: @sites.of_target.size, surface_count, per_batch }
 }
 
 // A claim can't edit a generator, so it asks a copy.
 fn next_seed(rng: random.Rng) -> u64 {
   var same = copy rng
   same.next()
-}
-
-// Unlike `flatten`, this moves the surfaces. Each batch but the last has `per_batch` of them.
-fn joined(take batches: List<List<List<F64>>>, per_batch: Size, count: Size) -> List<List<F64>> {
-  proved require per_batch >= 1 and batches.size == count.ceil_div(per_batch)
-  proved require every index, batch in batches {
-    batch.size == min(per_batch, count - index * per_batch)
-  }
-
-  claim result.size == count
-  claim every surface in result {
-    any batch in old batches {
-      any original in batch { identical(surface, original) }
-    }
-  }
-
-  claim every index, batch in old batches {
-    every i, surface in batch { identical(result[index * per_batch + i], surface) }
-  }
-
-  var surfaces = List<List<F64>>()
-  for done, batch in take batches {
-    invariant surfaces.size == min(count, done * per_batch)
-
-    surfaces.append(batch)
-  }
-
-  surfaces
 }
 
 // Draws one surface from each item of `supplied`, for a caller that has its own random numbers.
@@ -97,10 +57,8 @@ pub fn Field.draw_from(self, supplied: [RandomNumbers], seeds: [u64] = []) -> En
   }
 
   claim if succeeds {
-    every index, numbers in supplied {
-      hidden = @settled(seed_at(seeds, index)).runs
-      walked = @walk(path_through(@sites, numbers.order), numbers.normals, 1, hidden)
-      @shows(result.surfaces[index], walked, 0)
+    every index, surface in result.surfaces {
+      @shows(surface, @scores_from(Batch.of_one(supplied[index], seeds.get(index))), 0)
     }
   }
 
@@ -115,70 +73,51 @@ pub fn Field.draw_from(self, supplied: [RandomNumbers], seeds: [u64] = []) -> En
     fail :bad_random_numbers(seeds.size)
   }
 
-  surfaces = parallel.filled_by(supplied.size, index => @surface_at(supplied, seeds, index))
+  surfaces =
+    parallel.filled_by(supplied.size, index => @draw_one(supplied[index], seeds.get(index)))
+  prove every index, surface in surfaces {
+    @shows(surface, @scores_from(Batch.of_one(supplied[index], seeds.get(index))), 0)
+  }
+
   Ensemble.new(surfaces, target_count)
 }
 
-// Returns a list of just this surface's seed. A field with no non-detects needn't be given one.
-fn seed_at(seeds: [u64], index: Size) -> List<u64> {
-  if seeds.get(index) is some(seed) { [seed] } else { [] }
-}
-
-fn Field.draw_batch(self, seed: u64, batch: Size, count: Size) -> List<List<F64>> fails Refusal {
-  claim if succeeds {
-    result.size == count and every surface in result { @sites.are_honored_by(surface) }
-  }
-
-  claim if succeeds {
-    numbers = numbers_for_batch(seed, batch, @sites.of_target.size, count)
-    walked = @walk(path_through(@sites, numbers.0), numbers.1, count, @settled(numbers.2).runs)
-    every index, surface in result { @shows(surface, walked, index) }
-  }
-
-  (order, normals, seeds) = numbers_for_batch(seed, batch, @sites.of_target.size, count)
-  @surfaces_along(order, normals, count, seeds)
-}
-
-fn Field.surface_at(self, supplied: [RandomNumbers], seeds: [u64], index: Size) -> List<F64>
-    fails Refusal {
-  proved require index < supplied.size
-    and lists_every_target(supplied[index].order, @sites.of_target.size)
+fn Field.draw_one(self, numbers: RandomNumbers, seed: u64?) -> List<F64> fails Refusal {
+  proved require lists_every_target(numbers.order, @sites.of_target.size)
   claim if succeeds { @sites.are_honored_by(result) }
-  claim if succeeds {
-    hidden = @settled(seed_at(seeds, index)).runs
-    walked = @walk(path_through(@sites, supplied[index].order), supplied[index].normals, 1, hidden)
-    @shows(result, walked, 0)
-  }
+  claim if succeeds { @shows(result, @scores_from(Batch.of_one(numbers, seed)), 0) }
 
-  @surfaces_along(supplied[index].order, supplied[index].normals, 1, seed_at(seeds, index))[0]
+  @draw_batch(Batch.of_one(numbers, seed))[0]
 }
 
-// Draws `count` surfaces on one path. `normals` has a run of `count` numbers for each target. If
-// there are non-detects, `seeds` has one for each surface.
-fn Field.surfaces_along(
-  self,
-  order: [Int],
-  normals: [F64],
-  count: Size,
-  seeds: [u64] = [],
-) -> List<List<F64>> fails Refusal {
-  proved require lists_every_target(order, @sites.of_target.size)
+fn Field.draw_batch(self, batch: Batch) -> List<List<F64>> fails Refusal {
+  proved require lists_every_target(batch.order, @sites.of_target.size)
   claim if succeeds {
-    result.size == count and every surface in result { @sites.are_honored_by(surface) }
+    result.size == batch.surface_count()
+      and every surface in result { @sites.are_honored_by(surface) }
   }
 
   claim if succeeds {
-    walked = @walk(path_through(@sites, order), normals, count, @settled(seeds).runs)
-    every index, surface in result { @shows(surface, walked, index) }
+    every index, surface in result { @shows(surface, @scores_from(batch), index) }
   }
 
-  hidden = @settled(seeds)
+  hidden = @settled(batch.seeds)
   if hidden.has_runaway { fail :unstable }
 
-  scores = @walk(path_through(@sites, order), normals, count, hidden.runs)
+  scores =
+    @walk(path_through(@sites, batch.order), batch.normals, batch.surface_count(), hidden.runs)
   if scores.have_run_away() { fail :unstable }
 
-  List.filled_by(count, index => @surface_of(scores, index))
+  List.filled_by(batch.surface_count(), index => @surface_of(scores, index))
+}
+
+// The scores that a batch's numbers lead to. Only claims use this, to tie the surfaces that a
+// caller gets to what `walk` claims.
+fn Field.scores_from(self, batch: Batch) -> Scores {
+  proved require lists_every_target(batch.order, @sites.of_target.size)
+
+  hidden = @settled(batch.seeds).runs
+  @walk(path_through(@sites, batch.order), batch.normals, batch.surface_count(), hidden)
 }
 
 // True if each unmeasured target has the value of its site's score on the surface with this index,

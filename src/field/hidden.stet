@@ -5,14 +5,15 @@ part of field
 // `runs` has, for each non-detect, its hidden score on each surface.
 type Settled { runs: List<List<F64>>, has_runaway: Bool }
 
-// Settles the hidden scores of one surface for each seed.
-fn Field.settled(self, seeds: [u64]) -> Settled {
+// Settles the hidden scores of one surface for each seed, which only a non-detect needs.
+fn Field.settled(self, seeds: [u64?]) -> Settled {
   claim result.runs.size == @limit_scores.size
 
   if @limit_scores.is_empty() { return Settled { runs: [], has_runaway: false } }
 
   var runs = @limit_scores.map(_ => List<F64>()), has_runaway = false
-  for seed in seeds {
+  for given in seeds {
+    seed = given else panic("a draw with non-detects is refused unless each surface has a seed")
     var rng = random.stream(seed, hidden_stream)
     fits = @fits_for_settling(settling_order(@limit_scores, edit rng))
     hidden = settle(fits, @measured_scores, @limit_scores, edit rng)
