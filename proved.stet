@@ -1,8 +1,67 @@
-// Claims that span several calls, stated in terms of what the caller passes in.
+// Claims that span several calls, stated in terms of what the caller passes in. `field_from` covers
+// every way to build a field, and then each of the two kinds of draw has one claim.
 
 import random
 import ./randomfield {
   Distribution, Ensemble, Field, Measurement, NonDetect, Point, RandomNumbers, Search, Variogram,
+}
+import ./src/field { sites_of }
+import ./src/sites { Sites }
+
+// `Field.new` takes no list of non-detects, and `Field.with_non_detects` takes any.
+pub data Inputs {
+  measurements: List<Measurement>,
+  non_detects: List<NonDetect>?,
+  targets: List<Point>,
+  distribution: Distribution,
+  variogram: Variogram,
+  search: Search,
+}
+
+// If Field gains an option, add it here, and the claims below will cover it.
+pub type FieldOption = cell_size(F64) | max_per_octant(Int)
+
+// There may be any number of options, in any order.
+fn field_from(inputs: Inputs, options: [FieldOption]) -> Field {
+  claim if succeeds { are_sites_for(sites_of(result), inputs) }
+
+  var field = plain_field_from(inputs)
+  for option in options {
+    invariant are_sites_for(sites_of(field), inputs)
+
+    field = match option {
+      :cell_size(size) => field.with_cell_size(size)
+      :max_per_octant(most) => field.with_max_per_octant(most)
+    }
+  }
+
+  field
+}
+
+fn plain_field_from(inputs: Inputs) -> Field {
+  claim if succeeds { are_sites_for(sites_of(result), inputs) }
+
+  Inputs { measurements, targets, distribution, variogram, search, .. } = inputs
+  if inputs.non_detects is some(non_detects) {
+    Field.with_non_detects(measurements, non_detects, targets, distribution, variogram, search)
+  } else {
+    Field.new(measurements, targets, distribution, variogram, search)
+  }
+}
+
+// True if a surface that honors these sites has to honor the caller's own readings.
+spec fn are_sites_for(sites: Sites, inputs: Inputs) -> Bool {
+  sites.of_target.size == inputs.targets.size and every surface: List<F64> {
+    if sites.are_honored_by(surface) { honors_every_reading(surface, inputs) }
+  }
+}
+
+spec fn honors_every_reading(surface: [F64], inputs: Inputs) -> Bool {
+  passes_through(surface, inputs.targets, inputs.measurements)
+    and has_one_value_per_location(surface, inputs.targets)
+    and if inputs.non_detects is some(non_detects) {
+      exceeds_no_detection_limit(surface, inputs.targets, non_detects)
+    }
 }
 
 spec fn passes_through(surface: [F64], targets: [Point], measurements: [Measurement]) -> Bool {
@@ -19,72 +78,6 @@ spec fn has_one_value_per_location(surface: [F64], targets: [Point]) -> Bool {
   }
 }
 
-pub fn drawn_surfaces_pass_through_the_measurements(
-  measurements: [Measurement],
-  targets: [Point],
-  distribution: Distribution,
-  variogram: Variogram,
-  search: Search,
-  count: Size,
-  edit rng: random.Rng,
-  surfaces_per_path: Size,
-) -> Ensemble {
-  require surfaces_per_path >= 1
-  claim if succeeds {
-    result.surfaces.size == count and result.target_count == targets.size
-  }
-
-  claim if succeeds {
-    every surface in result.surfaces { passes_through(surface, targets, measurements) }
-  }
-
-  claim if succeeds {
-    every surface in result.surfaces { has_one_value_per_location(surface, targets) }
-  }
-
-  Field.new(measurements, targets, distribution, variogram, search)
-    .draw(count, edit rng, surfaces_per_path)
-}
-
-pub fn so_do_surfaces_from_supplied_numbers(
-  measurements: [Measurement],
-  targets: [Point],
-  distribution: Distribution,
-  variogram: Variogram,
-  search: Search,
-  supplied: [RandomNumbers],
-) -> Ensemble {
-  claim if succeeds {
-    result.surfaces.size == supplied.size and result.target_count == targets.size
-  }
-
-  claim if succeeds {
-    every surface in result.surfaces { passes_through(surface, targets, measurements) }
-  }
-
-  claim if succeeds {
-    every surface in result.surfaces { has_one_value_per_location(surface, targets) }
-  }
-
-  Field.new(measurements, targets, distribution, variogram, search).draw_from(supplied)
-}
-
-pub fn conflicting_measurements_are_refused(
-  measurements: [Measurement],
-  targets: [Point],
-  distribution: Distribution,
-  variogram: Variogram,
-  search: Search,
-) -> Field {
-  claim if succeeds {
-    every a in measurements {
-      every b in measurements { a.at != b.at or a.value == b.value }
-    }
-  }
-
-  Field.new(measurements, targets, distribution, variogram, search)
-}
-
 spec fn exceeds_no_detection_limit(
   surface: [F64],
   targets: [Point],
@@ -97,24 +90,9 @@ spec fn exceeds_no_detection_limit(
   }
 }
 
-spec fn honors(
-  surface: [F64],
-  targets: [Point],
-  measurements: [Measurement],
-  non_detects: [NonDetect],
-) -> Bool {
-  exceeds_no_detection_limit(surface, targets, non_detects)
-    and passes_through(surface, targets, measurements)
-    and has_one_value_per_location(surface, targets)
-}
-
-pub fn drawn_surfaces_are_never_above_a_limit(
-  measurements: [Measurement],
-  non_detects: [NonDetect],
-  targets: [Point],
-  distribution: Distribution,
-  variogram: Variogram,
-  search: Search,
+pub fn surfaces_from_a_generator_honor_every_reading(
+  inputs: Inputs,
+  options: [FieldOption],
   count: Size,
   edit rng: random.Rng,
   surfaces_per_path: Size,
@@ -122,132 +100,58 @@ pub fn drawn_surfaces_are_never_above_a_limit(
   require surfaces_per_path >= 1
   claim if succeeds {
     result.surfaces.size == count
-      and every surface in result.surfaces { honors(surface, targets, measurements, non_detects) }
+      and result.target_count == inputs.targets.size
+      and every surface in result.surfaces { honors_every_reading(surface, inputs) }
   }
 
-  Field.with_non_detects(measurements, non_detects, targets, distribution, variogram, search)
-    .draw(count, edit rng, surfaces_per_path)
+  field_from(inputs, options).draw(count, edit rng, surfaces_per_path)
 }
 
-pub fn nor_are_surfaces_from_supplied_numbers(
-  measurements: [Measurement],
-  non_detects: [NonDetect],
-  targets: [Point],
-  distribution: Distribution,
-  variogram: Variogram,
-  search: Search,
+pub fn surfaces_from_supplied_numbers_honor_every_reading(
+  inputs: Inputs,
+  options: [FieldOption],
   supplied: [RandomNumbers],
   seeds: [u64],
 ) -> Ensemble {
   claim if succeeds {
     result.surfaces.size == supplied.size
-      and every surface in result.surfaces { honors(surface, targets, measurements, non_detects) }
+      and result.target_count == inputs.targets.size
+      and every surface in result.surfaces { honors_every_reading(surface, inputs) }
   }
 
-  Field.with_non_detects(measurements, non_detects, targets, distribution, variogram, search)
-    .draw_from(supplied, seeds)
+  field_from(inputs, options).draw_from(supplied, seeds)
 }
 
-pub fn a_measurement_above_a_limit_is_refused(
-  measurements: [Measurement],
-  non_detects: [NonDetect],
-  targets: [Point],
-  distribution: Distribution,
-  variogram: Variogram,
-  search: Search,
-) -> Field {
+pub fn conflicting_measurements_are_refused(inputs: Inputs) -> Field {
   claim if succeeds {
-    every a in measurements {
+    every a in inputs.measurements {
+      every b in inputs.measurements { a.at != b.at or a.value == b.value }
+    }
+  }
+
+  plain_field_from(inputs)
+}
+
+pub fn a_measurement_above_a_limit_is_refused(inputs: Inputs) -> Field {
+  claim if succeeds and inputs.non_detects is some(non_detects) {
+    every a in inputs.measurements {
       every b in non_detects { a.at != b.at or a.value <= b.limit }
     }
   }
 
-  Field.with_non_detects(measurements, non_detects, targets, distribution, variogram, search)
-}
-
-pub fn surfaces_with_a_cell_size_honor_every_reading(
-  measurements: [Measurement],
-  non_detects: [NonDetect],
-  targets: [Point],
-  distribution: Distribution,
-  variogram: Variogram,
-  search: Search,
-  cell_size: F64,
-  count: Size,
-  edit rng: random.Rng,
-  surfaces_per_path: Size,
-) -> Ensemble {
-  require surfaces_per_path >= 1
-  claim if succeeds {
-    result.surfaces.size == count
-      and every surface in result.surfaces { honors(surface, targets, measurements, non_detects) }
-  }
-
-  Field.with_non_detects(measurements, non_detects, targets, distribution, variogram, search)
-    .with_cell_size(cell_size)
-    .draw(count, edit rng, surfaces_per_path)
-}
-
-pub fn so_do_those_from_supplied_numbers(
-  measurements: [Measurement],
-  non_detects: [NonDetect],
-  targets: [Point],
-  distribution: Distribution,
-  variogram: Variogram,
-  search: Search,
-  cell_size: F64,
-  supplied: [RandomNumbers],
-  seeds: [u64],
-) -> Ensemble {
-  claim if succeeds {
-    result.surfaces.size == supplied.size
-      and every surface in result.surfaces { honors(surface, targets, measurements, non_detects) }
-  }
-
-  Field.with_non_detects(measurements, non_detects, targets, distribution, variogram, search)
-    .with_cell_size(cell_size)
-    .draw_from(supplied, seeds)
-}
-
-pub fn surfaces_with_a_limit_for_each_octant_honor_every_reading(
-  measurements: [Measurement],
-  non_detects: [NonDetect],
-  targets: [Point],
-  distribution: Distribution,
-  variogram: Variogram,
-  search: Search,
-  max_per_octant: Int,
-  count: Size,
-  edit rng: random.Rng,
-  surfaces_per_path: Size,
-) -> Ensemble {
-  require surfaces_per_path >= 1
-  claim if succeeds {
-    result.surfaces.size == count
-      and every surface in result.surfaces { honors(surface, targets, measurements, non_detects) }
-  }
-
-  Field.with_non_detects(measurements, non_detects, targets, distribution, variogram, search)
-    .with_max_per_octant(max_per_octant)
-    .draw(count, edit rng, surfaces_per_path)
+  plain_field_from(inputs)
 }
 
 // The result says whether the cell size was accepted. This fails if the other inputs are refused.
 pub fn a_cell_size_is_accepted_just_if_it_is_in_range_and_for_a_histogram(
-  measurements: [Measurement],
-  non_detects: [NonDetect],
-  targets: [Point],
-  distribution: Distribution,
-  variogram: Variogram,
-  search: Search,
+  inputs: Inputs,
   cell_size: F64,
 ) -> Bool {
   claim if succeeds {
-    result == (distribution is :like_measurements(_, _) and 1e-50 <= cell_size <= 1e50)
+    result == (inputs.distribution is :like_measurements(_, _) and 1e-50 <= cell_size <= 1e50)
   }
 
-  field =
-    Field.with_non_detects(measurements, non_detects, targets, distribution, variogram, search)
+  field = plain_field_from(inputs)
   _ = field.with_cell_size(cell_size) catch _ { return false }
   true
 }

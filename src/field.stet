@@ -41,6 +41,9 @@ pub type Field {
     identical(@limit_scores[position], @scale.score_of_limit(limit))
   }
 
+// This is for proved.stet. It isn't a method, so that the package's users don't see it.
+pub spec fn sites_of(field: Field) -> Sites { field.sites }
+
 pub fn Field.new(
   measurements: [Measurement],
   targets: [Point],
