@@ -1,5 +1,6 @@
 // Small surveys with a cell size, whose figures are known.
 
+import random
 import randomfield { Field, Measurement, NonDetect, Point, RandomNumbers }
 import ./helpers { below, reading, share_over, spherical_field, values_by_target }
 
@@ -40,6 +41,13 @@ test "readings that share a cell count for less, but are still neighbors and sti
   expect rounded(lone_target(crowded(), x: 214.0).with_cell_size(50.0))
     == [26.9424, 39.4815, 68.7048]
   expect drawn(lone_target(crowded(), x: 211.0).with_cell_size(50.0)) == [30.0, 30.0, 30.0]
+}
+
+test "README.md's example of a cell size prints 649 and 441" {
+  var rng = random.new(1)
+  field = spherical_field(crowded(), [], [Point { x: 50.0 }], :like_measurements(0.0, 80.0))
+  expect field.draw(1000, edit rng).exceedance_counts(10.0) == [649]
+  expect field.with_cell_size(100.0).draw(1000, edit rng).exceedance_counts(10.0) == [441]
 }
 
 test "cells change nothing if each reading is alone, or if they're all together" {

@@ -1,5 +1,6 @@
 // Small surveys with a limit on the neighbors from each octant, whose figures are known.
 
+import random
 import randomfield { Field, Measurement, NonDetect, Point }
 import ./helpers { below, reading, share_over, spherical_field, value_for, values_by_target }
 
@@ -17,6 +18,13 @@ test "with a limit for each octant, one borehole doesn't hide another" {
   field = between_boreholes(x).with_max_per_octant(3)
   expect value_for(field, 0.0) == middle and value_for(field, 1.0) == higher
   expect share_over(values_by_target(field, 20_000, 25)[0], 1.0).is_near(odds, 0.015)
+}
+
+test "README.md's example of a limit for each octant prints 1 and 430" {
+  var rng = random.new(1)
+  field = between_boreholes(4.8)
+  expect field.draw(1000, edit rng).exceedance_counts(1.0) == [1]
+  expect field.with_max_per_octant(3).draw(1000, edit rng).exceedance_counts(1.0) == [430]
 }
 
 test "with no limit, or one that's never reached, the nearer borehole takes every place" {
