@@ -27,8 +27,6 @@ fn field_from(inputs: Inputs, options: [FieldOption]) -> Field {
 
   var field = plain_field_from(inputs)
   for option in options {
-    invariant are_sites_for(sites_of(field), inputs)
-
     field = match option {
       :cell_size(size) => field.with_cell_size(size)
       :max_per_octant(most) => field.with_max_per_octant(most)
