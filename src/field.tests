@@ -61,7 +61,7 @@ test "each surface on a shared path has the hidden values of its own seed" (seed
     within: range,
   })
 
-  batch = field.plan(seed, 3, 3).batch(0)
+  batch = Plan { seed, target_count: targets.size, count: 3, surfaces_per_path: 3 }.batch(0)
   for index, surface in field.draw_batch(batch) {
     own = List.filled_by(targets.size, target => batch.normals[target * 3 + index])
     own_seed = batch.seeds[index] else panic("a plan gives each surface a seed")

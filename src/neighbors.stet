@@ -31,7 +31,11 @@ pub type Finder {
   claim identical(@metric, Metric.new(@search.within))
   claim @metric.keeps_within(@search.within)
 
-pub fn Finder.points(self) -> [Point] { @tree.points }
+pub fn Finder.points(self) -> [Point] {
+  claim @indexes(result)
+
+  @tree.points
+}
 
 // True if site i is at `points[i]`.
 pub spec fn Finder.indexes(self, points: [Point]) -> Bool {

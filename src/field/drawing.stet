@@ -17,7 +17,13 @@ pub fn Field.draw(self, count: Size, edit rng: random.Rng, surfaces_per_path: Si
   }
 
   claim if succeeds {
-    planned = @plan(next_seed(old rng), count, surfaces_per_path)
+    planned = Plan {
+      seed: next_seed(old rng),
+      target_count: result.target_count,
+      count,
+      surfaces_per_path,
+    }
+
     every index in 0..count.ceil_div(surfaces_per_path) {
       first = index * surfaces_per_path
       scores = @scores_from(planned.batch(index))
@@ -27,15 +33,9 @@ pub fn Field.draw(self, count: Size, edit rng: random.Rng, surfaces_per_path: Si
     }
   }
 
-  plan = @plan(rng.next(), count, surfaces_per_path)
+  plan = Plan { seed: rng.next(), target_count: @sites.of_target.size, count, surfaces_per_path }
   batches = parallel.filled_by(plan.batch_count(), index => @draw_batch(plan.batch(index)))
   Ensemble.new(plan.joined(batches), plan.target_count)
-}
-
-fn Field.plan(self, seed: u64, surface_count: Size, per_batch: Size) -> Plan {
-  require per_batch >= 1
-
-  Plan { seed, target_count: @sites.of_target.size, surface_count, per_batch }
 }
 
 // A claim can't edit a generator, so it asks a copy.
